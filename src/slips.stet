@@ -1,0 +1,122 @@
+// The ways that opening sounds can move among words. Spelling and meaning play no part here.
+import ./sounds { Sound }
+
+// The numbers are positions in a phrase.
+pub type Slip =
+  | trade(Size, Size)  // Two words trade openings.
+  | hop_right(Size)    // From here, three in a row pass theirs on, and the last goes to the first.
+  | hop_left(Size)     // The same, the other way around.
+
+pub fn Slip.fits(self, word_count: Size) -> Bool {
+  match self {
+    :trade(first, second) => first < second < word_count
+    :hop_right(first) | :hop_left(first) => first + 2 < word_count
+  }
+}
+
+// Returns the position of the word whose opening lands on the word at `at`.
+fn Slip.source(self, at: Size) -> Int {
+  match self {
+    :trade(first, second) if at == first => second
+    :trade(first, second) if at == second => first
+    :hop_right(first) if first <= at <= first + 2 => if at == first { at + 2 } else { at - 1 }
+    :hop_left(first) if first <= at <= first + 2 => if at == first + 2 { first } else { at + 1 }
+    else => at
+  }
+}
+
+fn Slip.sound_at(self, sounds: [Sound], at: Size) -> Sound {
+  require @fits(sounds.size), at < sounds.size
+
+  Sound { opening: sounds[@source(at)].opening, rest: sounds[at].rest }
+}
+
+// Says that `after` differs from `before` only in which word has which opening.
+pub spec fn moves_only_openings(before: [Sound], after: [Sound]) -> Bool {
+  after.size == before.size
+    and (every at in 0..before.size { after[at].rest == before[at].rest })
+    and is_permutation(after.map(sound => sound.opening), before.map(sound => sound.opening))
+}
+
+pub fn Slip.apply(self, sounds: [Sound]) -> List<Sound> {
+  require @fits(sounds.size)
+  claim moves_only_openings(sounds, result)
+  claim every at in 0..sounds.size { result[at] == @sound_at(sounds, at) }
+
+  var openings = sounds.map(sound => sound.opening)
+  match self {
+    :trade(first, second) => openings.swap(first, second)
+    :hop_right(first) => {
+      openings.swap(first, first + 1)
+      openings.swap(first, first + 2)
+    }
+    :hop_left(first) => {
+      openings.swap(first, first + 2)
+      openings.swap(first, first + 1)
+    }
+  }
+
+  List.filled_by(sounds.size, at => Sound { opening: openings[at], rest: sounds[at].rest })
+}
+
+// A slip is real if it changes the phrase, and leaves only known words.
+pub fn Slip.is_real(self, sounds: [Sound], known: Set<Sound>) -> Bool {
+  claim result
+    == (@fits(sounds.size)
+      and @apply(sounds) != sounds
+      and every sound in @apply(sounds) { known.has(sound) })
+
+  if not @fits(sounds.size) { return false }
+
+  // Looking at one word rules out most slips, without going through the whole phrase.
+  first = match self {
+    :trade(at, _) | :hop_right(at) | :hop_left(at) => at
+  }
+
+  if not known.has(@sound_at(sounds, first)) { return false }
+
+  slipped = @apply(sounds)
+  slipped != sounds and slipped.all(sound => known.has(sound))
+}
+
+// Returns the trades from left to right, and then the hops.
+fn possible_slips(word_count: Size) -> List<Slip> {
+  claim every slip: Slip {
+    if slip.fits(word_count) { result.has(slip) }
+  }
+
+  var slips = List<Slip>()
+  for first in 0..word_count {
+    invariant every a: Size, b: Size {
+      if a < first and a < b < word_count { slips.has(:trade(a, b)) }
+    }
+
+    for second in first + 1..word_count {
+      invariant every a: Size, b: Size {
+        if a < b < word_count and (a < first or (a == first and b < second)) {
+          slips.has(:trade(a, b))
+        }
+      }
+
+      slips.push(:trade(first, second))
+    }
+  }
+
+  var hops = List<Slip>()
+  for last in 2..word_count {
+    invariant every at: Size {
+      if at + 2 < last { hops.has(:hop_right(at)) and hops.has(:hop_left(at)) }
+    }
+
+    hops.push(:hop_right(last - 2))
+    hops.push(:hop_left(last - 2))
+  }
+
+  slips + hops
+}
+
+pub fn real_slips(sounds: [Sound], known: Set<Sound>) -> List<Slip> {
+  claim every slip: Slip { result.has(slip) == slip.is_real(sounds, known) }
+
+  possible_slips(sounds.size).filter(slip => slip.is_real(sounds, known))
+}
