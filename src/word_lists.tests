@@ -1,0 +1,32 @@
+const vowels = "AA AE AH AO AW AY EH ER EY IH IY OW OY UH UW"
+const consonants = "B CH D DH F G HH JH K L M N NG P R S SH T TH V W Y Z ZH"
+
+fn word(spelling: Str) -> Word { standard.find(spelling) else panic("{spelling} is missing") }
+
+test "each opening is all consonants, and each rest starts with a vowel" {
+  is_vowel = Set.of(vowels.words().list())
+  is_consonant = Set.of(consonants.words().list())
+  wrong = standard.words.filter(entry => {
+    rest = entry.sound.rest.words().list()
+    not (entry.sound.opening.words().all(phone => is_consonant.has(phone))
+      and is_vowel.has(rest[0])
+      and rest.all(phone => is_vowel.has(phone) or is_consonant.has(phone)))
+  })
+
+  expect wrong == []
+}
+
+test "words are known by their sound" {
+  expect word("knight").sound == word("night").sound
+  expect word("chef").sound == Sound { opening: "SH", rest: "EH F" }
+  expect word("choir").sound == Sound { opening: "K W", rest: "AY ER" }
+  expect word("hour").sound.opening == ""
+  expect word("pear").sound.rest == word("chair").sound.rest
+  expect word("pear").sound.rest != word("fear").sound.rest
+}
+
+test "no slip can make a word that's unfit for a child" {
+  unfit = "arse ass bastard bitch boob chink cock coon crap cunt damn dick dyke fag fuck hell hoe "
+    + "piss porn prick pussy rape sex shit slave slut spook tit turd twat wank whore"
+  expect unfit.words().filter(spelling => standard.find(spelling) is not none) == []
+}
