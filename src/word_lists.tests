@@ -30,3 +30,10 @@ test "no slip can make a word that's unfit for a child" {
     + "piss porn prick pussy rape sex shit slave slut spook tit turd twat wank whore"
   expect unfit.words().filter(spelling => standard.find(spelling) is not none) == []
 }
+
+test "longer words rhyme from their first vowel on" {
+  expect word("icicle").sound.rest == word("bicycle").sound.rest
+  expect word("leopard").sound.rest == word("shepherd").sound.rest
+  expect word("cozy").sound.rest != word("posh").sound.rest
+  expect word("unicorn").sound.opening == "Y"
+}
