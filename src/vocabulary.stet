@@ -1,7 +1,31 @@
 // The words that the hatter knows.
 import ./sounds { Sound }
 
-pub data Word { spelling: Text, sound: Sound }
+// `vividness` says how easy a thing of this kind is to picture.
+pub table Kind | vividness: u8 {
+  creature | 7
+  person   | 6
+  food     | 5
+  garment  | 5
+  vehicle  | 5
+  object   | 4
+  plant    | 4
+  body     | 4
+  place    | 3
+  stuff    | 3
+  weather  | 3
+  noise    | 2
+  notion   | 1
+}
+
+pub type Form = singular | plural | uncounted
+pub data Thing { kind: Kind, form: Form }
+
+pub data Word {
+  spelling: Text,
+  sound: Sound,
+  thing: Thing? = none,  // What it names, if that can be delivered.
+}
 
 pub type Vocabulary {
   pub readonly words: List<Word>,

@@ -1,9 +1,10 @@
 // Reads the lists in words/, which are built into the program. Each list says how it's laid out.
 // A mistake in one stops the build.
 import ./sounds { Sound }
-import ./vocabulary { Vocabulary, Word }
+import ./vocabulary { Form, Kind, Thing, Vocabulary, Word }
 
 const rhyme_files = embed "../words/rhymes/"
+const things_file: [u8] = embed "../words/things.txt"
 
 pub const standard = Vocabulary.new(read_words())
 
@@ -27,6 +28,8 @@ fn read_words() -> List<Word> {
     }
   }
 
+  for line in entries(things_file) { add_things(edit words, line) }
+
   words.values()
 }
 
@@ -38,4 +41,28 @@ fn add_family(edit words: Map<Text, Word>, family: Str) {
     opening = written_opening?.replace(".", " ") else sounds.usual_opening(spelling)
     words[spelling] = Word { spelling, sound: Sound { opening, rest } }
   }
+}
+
+fn add_things(edit words: Map<Text, Word>, line: Str) {
+  (heading, members) = heading_and_body(line)
+  (kind_name, form_name) = heading.cut(' ')
+  kind = Kind.from_name(kind_name) else panic("no such kind: {heading}")
+  form: Form = match form_name {
+    none | some("irregular") => :singular
+    some(name) => Form.from_name(name) else panic("no such form: {heading}")
+  }
+
+  for spelling in members.words() {
+    edit word = words.get(spelling) else panic("{spelling} has no pronunciation")
+    if word.thing is not none { panic("{spelling} names two things") }
+    word.thing = Thing { kind, form }
+    if form_name is none { add_plural(edit words, word.spelling, word.sound, kind) }
+  }
+}
+
+// A plural that the lists spell out keeps the meaning that they give it, as "shorts" does.
+fn add_plural(edit words: Map<Text, Word>, singular: Str, sound: Sound, kind: Kind) {
+  spelling = sounds.plural_spelling(singular)
+  edit plural = words.get_or_insert(spelling, Word { spelling, sound: sound.plural() })
+  if plural.thing is none { plural.thing = Thing { kind, form: :plural } }
 }

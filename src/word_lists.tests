@@ -37,3 +37,17 @@ test "longer words rhyme from their first vowel on" {
   expect word("cozy").sound.rest != word("posh").sound.rest
   expect word("unicorn").sound.opening == "Y"
 }
+
+test "things have a kind and a form" {
+  expect word("cook").thing == Thing { kind: :person, form: :singular }
+  expect word("mud").thing == Thing { kind: :stuff, form: :uncounted }
+  expect word("mice").thing == Thing { kind: :creature, form: :plural }
+  expect word("took").thing is none
+}
+
+test "only regular things get a regular plural, which can rhyme with any word" {
+  expect word("bunnies").thing == Thing { kind: :creature, form: :plural }
+  expect word("toes").sound.rest == word("nose").sound.rest
+  expect word("rocks").sound.rest == word("fox").sound.rest
+  expect standard.find(each("mouses", "muds", "mices")) is none
+}

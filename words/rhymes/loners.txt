@@ -25,3 +25,4 @@ IY AE N OW: piano; IH T AA R: guitar; AH M P Y UW T ER: computer; IH B AH N: rib
 AW Z ER Z: trousers; AE K T ER: tractor; EY N B OW: rainbow; AA R D AH N: garden; IH CH AH N: kitchen
 AO R AH S T: forest; AY L AH N D: island; AE L AH S: palace; IH NG G ER: finger; IY D AH L: needle
 ER TH D EY: birthday; EH K CH ER: lecture; OW F AH: sofa; UH SH AH N: cushion; AE N AH T: planet
+IY N Z: jeans; AE N T S: pants; AO R T S: shorts
