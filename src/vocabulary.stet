@@ -25,6 +25,7 @@ pub data Word {
   spelling: Text,
   sound: Sound,
   thing: Thing? = none,  // What it names, if that can be delivered.
+  gag: Text? = none,  // If it describes things, what a thing so described is found doing.
 }
 
 pub type Vocabulary {

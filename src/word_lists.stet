@@ -5,6 +5,7 @@ import ./vocabulary { Form, Kind, Thing, Vocabulary, Word }
 
 const rhyme_files = embed "../words/rhymes/"
 const things_file: [u8] = embed "../words/things.txt"
+const qualities_file: [u8] = embed "../words/qualities.txt"
 
 pub const standard = Vocabulary.new(read_words())
 
@@ -29,6 +30,7 @@ fn read_words() -> List<Word> {
   }
 
   for line in entries(things_file) { add_things(edit words, line) }
+  for line in entries(qualities_file) { add_qualities(edit words, line) }
 
   words.values()
 }
@@ -65,4 +67,13 @@ fn add_plural(edit words: Map<Text, Word>, singular: Str, sound: Sound, kind: Ki
   spelling = sounds.plural_spelling(singular)
   edit plural = words.get_or_insert(spelling, Word { spelling, sound: sound.plural() })
   if plural.thing is none { plural.thing = Thing { kind, form: :plural } }
+}
+
+fn add_qualities(edit words: Map<Text, Word>, line: Str) {
+  (members, gag) = heading_and_body(line)
+  for spelling in members.words() {
+    edit word = words.get(spelling) else panic("{spelling} has no pronunciation")
+    if word.gag is not none { panic("{spelling} has two gags") }
+    word.gag = gag
+  }
 }

@@ -51,3 +51,9 @@ test "only regular things get a regular plural, which can rhyme with any word" {
   expect word("rocks").sound.rest == word("fox").sound.rest
   expect standard.find(each("mouses", "muds", "mices")) is none
 }
+
+test "a word can describe a thing, name one, or do both" {
+  expect word("nosy") is Word { gag: some("reading your letters"), thing: none, .. }
+  expect word("cook").gag is none
+  expect word("orange") is Word { gag: some(_), thing: some(_), .. }
+}
