@@ -16,6 +16,7 @@ pub table Kind | vividness: u8 {
   weather  | 3
   noise    | 2
   notion   | 1
+  curio    | 1  // Whatever a word that he doesn't know might name.
 }
 
 pub type Form = singular | plural | uncounted
@@ -42,3 +43,12 @@ pub fn Vocabulary.new(take words: List<Word>) -> Vocabulary {
 }
 
 pub fn Vocabulary.find(self, spelling: Str) -> Word? { @by_spelling.get(spelling) }
+
+// Returns the word that he knows by this spelling, or else a stranger, which rhymes with nothing.
+pub fn Vocabulary.hear(self, spelling: Str) -> Word {
+  @find(spelling.replace("'", "")) else Word {
+    spelling,
+    sound: Sound { opening: sounds.usual_opening(spelling), rest: "?" },
+    thing: Thing { kind: :curio, form: :singular },
+  }
+}
