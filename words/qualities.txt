@@ -6,11 +6,11 @@ nosy: reading your letters
 bad wicked vile foul: plotting something behind the umbrella stand
 sad glum gloomy: sighing hard enough to ruffle the feathers
 weepy teary crying sobbing weeping bawling wailing: weeping into the best bowler
-glad happy merry jolly cheery hearty beaming: beaming at absolutely everybody
+glad happy merry jolly cheery hearty beaming perky: beaming at absolutely everybody
 mad crazy daft batty dotty loopy nutty wacky zany: buttering the clock
 cross angry grumpy cranky crabby surly gruff scowling pouting grumbling: writing a stiff letter of complaint
-mean cruel catty: hiding one of everybody's socks
-kind nice good friendly loving caring sweet tender: offering everyone the last biscuit
+mean cruel petty teasing mocking spoiled catty: hiding one of everybody's socks
+kind nice good dear pleasant friendly loving caring sweet tender: offering everyone the last biscuit
 shy coy meek humble hiding: trying to hide behind a hatpin
 bold brave daring plucky: challenging the hatstand to a duel
 scared quaking shaking shaky shocked: trembling under a tea cozy
@@ -18,18 +18,18 @@ proud vain smug gloating snobby: admiring the view in the mirror
 posh grand regal royal fancy crowned: waiting to be bowed to
 rude cheeky saucy: blowing raspberries
 bossy stern firm: telling the hats where to stand
-sly sneaky stealthy cunning tricky shady creeping: tiptoeing toward the till
-wise smart clever brainy learning: correcting the hatter's sums
-silly giggling chuckling: giggling at the word "bobble"
+sly sneaky prowling stealthy cunning tricky shady creeping: tiptoeing toward the till
+wise smart skilled clever brainy learning: correcting the hatter's sums
+silly giggling chuckling tickled dopey: giggling at the word "bobble"
 funny witty: telling the one about the two berets
-boring dull drab bland dreary plain: listing every known kind of gravel
+boring dull drab bland dreary plain bleak: listing every known kind of gravel
 lazy dozy sleepy tired weary yawning resting: yawning so widely that everyone else did too
 sleeping napping dreaming dreamy snoring: snoring in a hatbox
 busy: doing four things at once, all wrong
-greedy hungry snacking eating feeding dining: eyeing the sandwiches
+greedy hungry snacking eating feeding grazing chewing dining: eyeing the sandwiches
 calm mild mellow tame sane steady: refusing to get excited
 wild stray: swinging from the lampshade
-lost missing: asking the way to the very spot
+lost missing scattered: asking the way to the very spot
 lucky winning: finding pennies everywhere
 rich wealthy: tipping the doormat
 poor broke cheap needy: asking to borrow a penny
@@ -75,7 +75,7 @@ ugly: cracking the mirror, cheerfully
 hairy furry shaggy fuzzy woolly fluffy frizzy: shedding on the top hats
 bald bare: shopping for a wig
 curly curled curling wavy coiled: tangled up in the ribbons
-neat clean prim proper dapper trim dressy dandy: dusting the chair before sitting down
+neat clean straight prim proper dapper trim dressy dandy: dusting the chair before sitting down
 messy scruffy shabby tatty sloppy ratty frayed torn worn tattered shoddy: coming apart at the seams
 dirty muddy grubby grimy mucky boggy inky: leaving marks all over the ceiling, somehow
 dusty musty stuffy: making everybody sneeze
@@ -84,9 +84,9 @@ frilly: mostly lace
 baggy loose floppy droopy limp saggy slack flabby: drooping over the edge of the counter
 tight stiff tense: too stiff to sit down
 bent: leaning around a corner
-broken cracked smashed shattered brittle: held together with string
-lumpy bumpy hilly rough rocky stony craggy: impossible to wrap
-sharp spiny: popping all the balloons
+broken cracked smashed shattered crumbling flaky crummy brittle: held together with string
+lumpy bumpy coarse hilly rough rocky stony craggy: impossible to wrap
+sharp spiny stinging: popping all the balloons
 soft plush puffy stuffed: being mistaken for a cushion
 hard tough strong burly: lifting the counter for fun
 weak frail: worn out from lifting a feather
@@ -108,10 +108,10 @@ spare other: waiting around in case of need
 main chief top prime first: insisting on going first
 last: bringing up the rear
 french swiss: pretending not to understand
-two three four five six seven eight nine ten: numbered in chalk
+two three four five six seven eight nine ten dozen double many: numbered in chalk
 
 # States
-wet damp soggy dripping rainy leaky splashing: dripping into a row of teacups
+wet damp dank soggy dripping rainy leaky splashing: dripping into a row of teacups
 dry dried stale crusty crisp: shedding crumbs
 hot steaming steamy boiled sweaty: steaming up the windows
 cold chilly chilled icy iced frozen freezing polar: growing icicles
@@ -121,15 +121,15 @@ baked fried grilled roasted toasted cooked stewed battered: done to a turn
 raw: not nearly done in the middle
 mashed squishy mushy slushy runny soupy melting: spreading slowly across the floor
 sticky gooey gummy glued stuck: stuck to the doorknob
-slimy slick oiled soapy slipping sliding: slipping out of everybody's hands
+slimy slick sleek silky oiled soapy slipping sliding: slipping out of everybody's hands
 smelly stinky stinking fishy cheesy rotten ripe gross yucky smelling: making the silk flowers wilt
 tasty yummy creamy: being followed by a hopeful spoon
 spicy spiced peppered: making the hatter's eyes water
 sour bitter salty pickled: making the milk pull faces
 fizzy: going up everybody's nose
-sick ill queasy sneezy sneezing wheezy wheezing sore aching hoarse: sneezing the hats off their pegs
+sick ill hurt queasy sneezy sneezing wheezy wheezing sore aching hoarse: sneezing the hats off their pegs
 dizzy groggy spinning twirling whirling turning: going around and around
-foggy hazy murky dim: hard to make out
+foggy hazy blurred murky dim: hard to make out
 sunny: giving everyone freckles
 breezy blowing: blowing the receipts about
 mossy weedy seedy sprouting growing: sprouting in several places
@@ -142,7 +142,7 @@ bitten chewed chewy: missing one corner
 
 # Doings
 flying soaring gliding flapping: circling the lamp
-dancing prancing: waltzing with the hatstand
+dancing prancing funky: waltzing with the hatstand
 singing humming: taking the high part and the low part at once
 jumping jumpy hopping leaping bouncing skipping pouncing bobbing: bouncing from hat to hat
 walking strolling hiking: pacing out the shop in very small steps

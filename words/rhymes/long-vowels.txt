@@ -27,7 +27,7 @@ IY S T: beast east feast least priest yeast
 IY T: beat beet bleat cheat eat feet fleet greet heat meat meet neat seat sheet sleet street sweet treat tweet wheat
 IY TH: heath teeth wreath; IY V: eve heave leave sleeve weave; IY V Z: leaves thieves
 IY Z: breeze cheese ease freeze please seize sneeze squeeze tease these=DH wheeze
-AY: buy bye cry dry dye eye fly fry guy high i lie pie pry rye shy sigh sky sly spy sty thigh tie try why
+AY: bye buy cry dry dye eye fly fry guy high i lie pie pry rye shy sigh sky sly spy sty thigh tie try why
 AY D: bride dried fried glide guide hide pride ride side slide stride tide tied wide
 AY F: knife life wife; AY V Z: knives wives
 AY K: bike hike like pike spike strike trike
