@@ -3,20 +3,20 @@ import ./sounds { Sound }
 
 // `vividness` says how easy a thing of this kind is to picture.
 pub table Kind | vividness: u8 {
-  creature | 7
-  person   | 6
-  food     | 5
-  garment  | 5
-  vehicle  | 5
-  object   | 4
-  plant    | 4
-  body     | 4
-  place    | 3
-  stuff    | 3
-  weather  | 3
-  noise    | 2
-  notion   | 1
-  curio    | 1  // Whatever a word that he doesn't know might name.
+  creature     | 7
+  person       | 6
+  food         | 5
+  garment      | 5
+  vehicle      | 5
+  object       | 4
+  plant        | 4
+  body         | 4
+  place        | 3
+  stuff        | 3
+  weather      | 3
+  noise        | 2
+  notion       | 1
+  curio        | 1  // Whatever a word that he doesn't know might name.
 }
 
 pub type Form = singular | plural | uncounted
@@ -26,23 +26,34 @@ pub data Word {
   spelling: Text,
   sound: Sound,
   thing: Thing? = none,  // What it names, if that can be delivered.
-  gag: Text? = none,  // If it describes things, what a thing so described is found doing.
+  gag: Text? = none,     // If it describes things, what a thing so described is found doing.
 }
 
 pub type Vocabulary {
-  pub readonly words: List<Word>,
+  pub readonly words: Set<Word>,
   pub readonly sounds: Set<Sound>,
   by_spelling: Map<Text, Word>,
 }
-  claim every sound: Sound { @sounds.has(sound) == @words.any(word => word.sound == sound) }
+  claim every sound: Sound {
+    @sounds.has(sound) == any word in @words { word.sound == sound }
+  }
 
-pub fn Vocabulary.new(take words: List<Word>) -> Vocabulary {
+pub fn Vocabulary.new(words: [Word]) -> Vocabulary {
   sounds = Set.of(words.map(word => word.sound))
   by_spelling = Map.of(words, word => (word.spelling, word))
-  Vocabulary { words, sounds, by_spelling }
+  Vocabulary { words: Set.of(words), sounds, by_spelling }
 }
 
 pub fn Vocabulary.find(self, spelling: Str) -> Word? { @by_spelling.get(spelling) }
+
+// Returns every word that sounds like this, such as "knight" and "night".
+pub fn Vocabulary.homophones(self, sound: Sound) -> List<Word> {
+  claim every word: Word {
+    result.has(word) == (@words.has(word) and word.sound == sound)
+  }
+
+  @words.filter(word => word.sound == sound).keys()
+}
 
 // Returns the word that he knows by this spelling, or else a stranger, which rhymes with nothing.
 pub fn Vocabulary.hear(self, spelling: Str) -> Word {

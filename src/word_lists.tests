@@ -6,7 +6,7 @@ fn word(spelling: Str) -> Word { standard.find(spelling) else panic("{spelling} 
 test "each opening is all consonants, and each rest starts with a vowel" {
   is_vowel = Set.of(vowels.words().list())
   is_consonant = Set.of(consonants.words().list())
-  wrong = standard.words.filter(entry => {
+  wrong = standard.words.keys().filter(entry => {
     rest = entry.sound.rest.words().list()
     not (entry.sound.opening.words().all(phone => is_consonant.has(phone))
       and is_vowel.has(rest[0])
