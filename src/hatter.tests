@@ -1,7 +1,7 @@
 import random
+import ./helpers { phrase }
 import ./word_lists { standard }
 
-fn phrase(line: Str) -> Phrase { Phrase.read(phrases.spellings(line), standard) }
 fn heard(line: Str) -> Text? { mishear(phrase(line), standard)?.phrase.text() }
 
 expect heard("a cozy nook") == "a nosy cook"

@@ -1,6 +1,4 @@
-import ./word_lists
-
-fn phrase(line: Str) -> Phrase { Phrase.read(spellings(line), word_lists.standard) }
+import ./helpers { phrase }
 
 expect spellings("  A well-boiled ICICLE, please!") == ["a", "well", "boiled", "icicle", "please"]
 expect spellings("'the cat’s Éclair'") == ["the", "cat's", "éclair"]
