@@ -63,3 +63,10 @@ pub fn Vocabulary.hear(self, spelling: Str) -> Word {
     thing: Thing { kind: :curio, form: :singular },
   }
 }
+
+// Returns "[cr]ow" for "crow". The h of "hour" isn't an opening, since it isn't heard.
+pub fn Word.bracketed(self) -> Text {
+  if @sound.opening.is_empty() { return "[]{@spelling}" }
+  (opening, ending) = sounds.split_spelling(@spelling)
+  "[{opening}]{ending}"
+}

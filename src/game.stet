@@ -1,0 +1,52 @@
+// One visit to the shop. Commands come in, and paragraphs go out.
+import ./commands { Command }
+import ./hatter
+import ./narrator { Narrator }
+import ./phrases { Phrase }
+import ./wares { Delivery }
+import ./word_lists { standard }
+
+pub type Game { narrator: Narrator }
+
+pub fn Game.new(seed: Int) -> Game { Game { narrator: Narrator.new(seed) } }
+
+pub fn welcome() -> List<Text> {
+  [
+    "THE HATTER'S SLIPS",
+    "The bell jangled as you came in, and the Hatter dropped everything he was holding. "
+      + "\"Anything you like!\" he cried. \"I have a half-warmed fish to be of service. A half-formed wish! Do order something.\"",
+    "(Type an order, such as: a cozy nook. Or type help.)",
+  ]
+}
+
+fn help() -> List<Text> {
+  [
+    "Order anything, in two words or more. The Hatter swaps the opening sounds if that makes real "
+      + "words, so a cozy nook gets you a nosy cook. It's the sound that counts, and not the spelling.",
+    "quit - go home",
+  ]
+}
+
+pub fn Game.respond(edit self, command: Command) -> List<Text> {
+  match command {
+    :order(spellings) => @take_order(Phrase.read(spellings, standard))
+    :help => help()
+    :quit => [
+      "\"Mind the step!\" called the Hatter. \"And do shake a tower! Take a shower! Take CARE!\"",
+    ]
+  }
+}
+
+fn Game.take_order(edit self, order: Phrase) -> List<Text> {
+  if order.words.is_empty() { return ["\"Yes, but a WHAT?\" said the Hatter."] }
+
+  slipped = hatter.mishear(order, standard)
+  var reply = match slipped {
+    some(made) => @narrator.tell_slip(order, made)
+    none => [@narrator.tell_astonishment(order)]
+  }
+
+  delivery = Delivery.of(slipped?.phrase else order)
+  reply.push(@narrator.tell_delivery(delivery))
+  reply
+}
