@@ -1,12 +1,14 @@
 // One visit to the shop. Commands come in, and paragraphs go out.
 import ./commands { Command }
 import ./hatter
+import ./jokes
 import ./narrator { Narrator }
 import ./phrases { Phrase }
+import ./shop { Shop }
 import ./wares { Delivery }
 import ./word_lists { standard }
 
-pub type Game { narrator: Narrator }
+pub type Game { narrator: Narrator, shop: Shop = Shop.new() }
 
 pub fn Game.new(seed: Int) -> Game { Game { narrator: Narrator.new(seed) } }
 
@@ -23,13 +25,16 @@ fn help() -> List<Text> {
   [
     "Order anything, in two words or more. The Hatter swaps the opening sounds if that makes real "
       + "words, so a cozy nook gets you a nosy cook. It's the sound that counts, and not the spelling.",
-    "quit - go home",
+    "shop - see what has been delivered\n" + "quit - go home",
   ]
 }
 
 pub fn Game.respond(edit self, command: Command) -> List<Text> {
+  claim @shop.stock.starts_with(old @shop.stock)
+
   match command {
     :order(spellings) => @take_order(Phrase.read(spellings, standard))
+    :shop => [@shop.listing().join("\n")]
     :help => help()
     :quit => [
       "\"Mind the step!\" called the Hatter. \"And do shake a tower! Take a shower! Take CARE!\"",
@@ -48,5 +53,10 @@ fn Game.take_order(edit self, order: Phrase) -> List<Text> {
 
   delivery = Delivery.of(slipped?.phrase else order)
   reply.push(@narrator.tell_delivery(delivery))
+  if jokes.about(delivery, Delivery.of(order), @shop, edit @narrator) is some(joke) {
+    reply.push(joke)
+  }
+
+  @shop.add(delivery)
   reply
 }

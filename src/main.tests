@@ -33,6 +33,16 @@ test "a slip that names no thing is pinned up" with scenarios {
   })
 }
 
+test "deliveries stay in the shop, and figure in later jokes" with scenarios {
+  with_game(() => {
+    story = visit("cozy nook\nfunny bone\nshop\n")
+    (_, some(later)) = story.cut_text("[b]unny") else panic("there was no slip")
+    (joke, some(listing)) = later.cut_text("the shop held:") else panic("there was no listing")
+    expect joke.contains("nosy cook")
+    expect listing.starts_with(" * a nosy cook, reading your letters * a bunny phone,")
+  })
+}
+
 test "blank lines are skipped, and nothing is read after quit" with scenarios {
   with_game(() => { expect visit("\n \r\nquit\nfunny bone\n") == visit("") })
 }

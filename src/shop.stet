@@ -1,0 +1,35 @@
+// Everything that has been delivered so far.
+import ./wares { Delivery }
+
+pub type Shop { pub readonly stock: List<Delivery> = [] }
+  // Nothing ever leaves the shop.
+  claim every method { @stock.starts_with(old @stock) }
+
+pub fn Shop.new() -> Shop { Shop {} }
+
+pub fn Shop.add(edit self, take delivery: Delivery) {
+  claim @stock == old @stock + [old delivery]
+
+  @stock.push(delivery)
+}
+
+pub fn Shop.count(self, delivery: Delivery) -> Size { @stock.count(kept => kept == delivery) }
+
+// Returns a line for each different thing, from the oldest to the newest.
+pub fn Shop.listing(self) -> List<Text> {
+  if @stock.is_empty() { return ["So far the shop held nothing but hats."] }
+
+  var counts = Map<Delivery, Int>()
+  for delivery in @stock { counts.increment(delivery) }
+
+  var listing: List<Text> = ["Besides the hats, the shop held:"]
+  for delivery, count in counts {
+    times = if count > 1 { " (ordered {count} times)" } else { "" }
+    listing.push(match delivery {
+      :ware(ware) => "* {ware.a()}, {ware.gag}{times}"
+      :note(text) => "* a slip that said \"{text}\"{times}"
+    })
+  }
+
+  listing
+}
