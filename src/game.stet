@@ -51,6 +51,8 @@ fn Game.take_order(edit self, order: Phrase) -> List<Text> {
     none => [@narrator.tell_astonishment(order)]
   }
 
+  if narrator.tell_strangers(order, standard) is some(remark) { reply.push(remark) }
+
   delivery = Delivery.of(slipped?.phrase else order)
   reply.push(@narrator.tell_delivery(delivery))
   if jokes.about(delivery, Delivery.of(order), @shop, edit @narrator) is some(joke) {

@@ -37,6 +37,14 @@ test "sounds hop along three words, in either direction" {
   expect heard("dining shopping muck") == "shining mopping duck"
 }
 
+test "he guesses at a word that he doesn't know, and the result has only words that he does" {
+  expect heard("a cosy nook") == "a nosy cook"
+  expect heard("zat boo") == "bat zoo"
+  expect heard("dunny bay") == "bunny day"
+  expect heard("cosy funny bone") == "cozy bunny phone"
+  expect heard("zunny cozy nook") is none
+}
+
 // "Bad sat hug" and "had sat bug" are real too.
 test "he prefers what he can deliver" { expect heard("sad bat hug") == "sad hat bug" }
 

@@ -43,6 +43,15 @@ test "deliveries stay in the shop, and figure in later jokes" with scenarios {
   })
 }
 
+test "he says which words he doesn't know" with scenarios {
+  with_game(() => {
+    expect visit("zat boo\n").contains("(He didn't know \"zat\", but took it to rhyme with \"")
+    story = visit("two xylophones\n")
+    expect story.contains("\"xylophones\", and couldn't think how it might slip.)")
+    expect story.contains("came back with two xylophones.")
+  })
+}
+
 test "blank lines are skipped, and nothing is read after quit" with scenarios {
   with_game(() => { expect visit("\n \r\nquit\nfunny bone\n") == visit("") })
 }

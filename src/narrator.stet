@@ -3,6 +3,7 @@
 import random { Rng }
 import ./hatter { Slipped }
 import ./phrases { Phrase }
+import ./vocabulary { Vocabulary }
 import ./wares { Delivery, Ware }
 
 pub type Narrator { pub rng: Rng, turns: Map<Text, Size> = Map() }
@@ -51,6 +52,22 @@ fn marked(phrase: Phrase, other: Phrase) -> Text {
   phrase.text_by((at, word) => {
     if word.sound == other.words[at].sound { word.spelling } else { word.bracketed() }
   })
+}
+
+// Says what he made of each word that he doesn't know, so that the player can see why a slip did or
+// didn't happen.
+pub fn tell_strangers(order: Phrase, vocabulary: Vocabulary) -> Text? {
+  strangers = Set.of(order.words.filter(word => word.is_stranger()).map(word => word.spelling))
+  if strangers.is_empty() { return none }
+
+  remarks = strangers.keys()
+    .map(spelling => match vocabulary.likely_rhyme(spelling.replace("'", "")) {
+      some(rhyme) =>
+        "He didn't know \"{spelling}\", but took it to rhyme with \"{rhyme.spelling}\"."
+      none => "He didn't know \"{spelling}\", and couldn't think how it might slip."
+    })
+
+  "({remarks.join(" ")})"
 }
 
 pub fn Narrator.tell_astonishment(edit self, order: Phrase) -> Text {

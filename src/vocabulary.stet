@@ -55,14 +55,30 @@ pub fn Vocabulary.homophones(self, sound: Sound) -> List<Word> {
   @words.filter(word => word.sound == sound).keys()
 }
 
-// Returns the word that he knows by this spelling, or else a stranger, which rhymes with nothing.
+// Returns the word that he knows by this spelling, or else a stranger, whose sound is a guess.
 pub fn Vocabulary.hear(self, spelling: Str) -> Word {
-  @find(spelling.replace("'", "")) else Word {
+  plain = spelling.replace("'", "")
+  if @find(plain) is some(word) { return word }
+
+  // No known word has the rest "?".
+  rest = @likely_rhyme(plain)?.sound.rest else "?"
+  is_plural = plain.ends_with("s") and not plain.ends_with("ss") and not plain.ends_with("us")
+  Word {
     spelling,
-    sound: Sound { opening: sounds.usual_opening(spelling), rest: "?" },
-    thing: Thing { kind: :curio, form: :singular },
+    sound: Sound { opening: sounds.usual_opening(plain), rest },
+    thing: Thing { kind: :curio, form: if is_plural { :plural } else { :singular } },
   }
 }
+
+// Returns a known word that's spelled the same after its opening. Where such words differ in sound,
+// as "cave" and "have" do, it's one with the commonest sound.
+pub fn Vocabulary.likely_rhyme(self, spelling: Str) -> Word? {
+  (_, ending) = sounds.split_spelling(spelling)
+  lookalikes = @words.filter(word => sounds.split_spelling(word.spelling).1 == ending).keys()
+  lookalikes.max_by(word => lookalikes.count(other => other.sound.rest == word.sound.rest))
+}
+
+pub fn Word.is_stranger(self) -> Bool { @thing?.kind == :curio }
 
 // Returns "[cr]ow" for "crow". The h of "hour" isn't an opening, since it isn't heard.
 pub fn Word.bracketed(self) -> Text {

@@ -57,3 +57,10 @@ test "a word can describe a thing, name one, or do both" {
   expect word("cook").gag is none
   expect word("orange") is Word { gag: some(_), thing: some(_), .. }
 }
+
+test "a stranger gets the commonest sound for its spelling" {
+  expect standard.hear("zave").sound == Sound { opening: "Z", rest: word("cave").sound.rest }
+  expect standard.hear("zave").is_stranger()
+  expect standard.hear("cat's") == word("cats")
+  expect not standard.sounds.has(standard.hear(each("xylophone", "brr", "42", "é")).sound)
+}
