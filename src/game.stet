@@ -1,6 +1,7 @@
 // One visit to the shop. Commands come in, and paragraphs go out.
 import ./commands { Command }
 import ./hatter
+import ./ideas
 import ./jokes
 import ./narrator { Narrator }
 import ./phrases { Phrase }
@@ -25,7 +26,7 @@ fn help() -> List<Text> {
   [
     "Order anything, in two words or more. The Hatter swaps the opening sounds if that makes real "
       + "words, so a cozy nook gets you a nosy cook. It's the sound that counts, and not the spelling.",
-    "shop - see what has been delivered\n" + "quit - go home",
+    "shop - see what has been delivered\n" + "idea - get an order to try\n" + "quit - go home",
   ]
 }
 
@@ -35,6 +36,7 @@ pub fn Game.respond(edit self, command: Command) -> List<Text> {
   match command {
     :order(spellings) => @take_order(Phrase.read(spellings, standard))
     :shop => [@shop.listing().join("\n")]
+    :idea => [suggestion(ideas.any_order(@shop, edit @narrator.rng))]
     :help => help()
     :quit => [
       "\"Mind the step!\" called the Hatter. \"And do shake a tower! Take a shower! Take CARE!\"",
@@ -60,5 +62,16 @@ fn Game.take_order(edit self, order: Phrase) -> List<Text> {
   }
 
   @shop.add(delivery)
+  if slipped is none {
+    lead = ideas.order_like(order, @shop, edit @narrator.rng)
+      else ideas.any_order(@shop, edit @narrator.rng)
+    reply.push(suggestion(lead))
+  }
+
   reply
+}
+
+fn suggestion(idea: Phrase?) -> Text {
+  order = idea else return "The Dormouse had quite run out of ideas."
+  "\"Try asking for {Delivery.of(order).text()},\" murmured the Dormouse, from inside the teapot."
 }

@@ -52,6 +52,14 @@ test "he says which words he doesn't know" with scenarios {
   })
 }
 
+test "the Dormouse has a lead when asked, or when an order didn't slip" with scenarios {
+  with_game(() => {
+    expect visit("idea\n").contains("Try asking for")
+    expect visit("purple cat\n").contains(" cat,\" murmured the Dormouse")
+    expect not visit("cozy nook\n").contains("Try asking for")
+  })
+}
+
 test "blank lines are skipped, and nothing is read after quit" with scenarios {
   with_game(() => { expect visit("\n \r\nquit\nfunny bone\n") == visit("") })
 }

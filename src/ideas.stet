@@ -1,0 +1,58 @@
+// Finds orders that are worth making. Few pairs of words have a slip, so a player needs leads.
+import random { Rng }
+import ./hatter
+import ./phrases { Phrase }
+import ./shop { Shop }
+import ./slips { Slip }
+import ./vocabulary { Word }
+import ./wares { Delivery }
+import ./word_lists { standard }
+
+const qualities: List<Word> = standard.words.keys().filter(word => word.gag is not none)
+const things: List<Word> = standard.words.keys().filter(word => word.thing is not none)
+
+// Returns an order of two words whose slip is a vivid thing that isn't in the shop yet. It's none
+// only once the shop has them all.
+pub fn any_order(shop: Shop, edit rng: Rng) -> Phrase? { search(qualities, things, shop, edit rng) }
+
+// The same, but keeping one of the last two words of an order that had no slip.
+pub fn order_like(order: Phrase, shop: Shop, edit rng: Rng) -> Phrase? {
+  for word in reverse order.words.last_items(2) {
+    if word.is_stranger() { continue }
+    if word.thing is not none and search(qualities, [word], shop, edit rng) is some(found) {
+      return found
+    }
+
+    if word.gag is not none and search([word], things, shop, edit rng) is some(found) {
+      return found
+    }
+  }
+
+  none
+}
+
+fn search(firsts: [Word], seconds: [Word], shop: Shop, edit rng: Rng) -> Phrase? {
+  first_start = rng.below(firsts.size)
+  second_start = rng.below(seconds.size)
+  for i in 0..firsts.size {
+    first = firsts[(first_start + i) % firsts.size]
+    for j in 0..seconds.size {
+      second = seconds[(second_start + j) % seconds.size]
+      if not Slip.trade(0, 1).is_real([first.sound, second.sound], standard.sounds) { continue }
+      order = Phrase { words: [first, second], gaps: [[], [], []] }
+      if is_worth_making(order, shop) { return order }
+    }
+  }
+
+  none
+}
+
+fn is_worth_making(order: Phrase, shop: Shop) -> Bool {
+  made = hatter.mishear(order, standard) else return false
+  delivery = Delivery.of(made.phrase)
+  delivery is :ware(ware)
+    and ware.kind.vividness >= 4
+    and made.phrase.words[0].gag is not none
+    and order.words[0].sound.rest != order.words[1].sound.rest  // Rhymes would only change places.
+    and shop.count(delivery) == 0
+}
