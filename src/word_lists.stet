@@ -10,7 +10,7 @@ const qualities_file: [u8] = embed "../words/qualities.txt"
 pub const standard = Vocabulary.new(read_words())
 
 // Returns the lines that are neither blank nor comments.
-fn entries(file: [u8]) -> List<Str> {
+pub fn entries(file: [u8]) -> List<Str> {
   text = file.utf8() else panic("a list isn't UTF-8")
   text.lines().filter(line => not line.is_blank() and not line.starts_with("#"))
 }

@@ -1,0 +1,75 @@
+// Who comes to the shop, and what they want.
+import random { Rng }
+import ./hatter { Slipped }
+import ./ideas
+import ./phrases { Phrase }
+import ./shop { Shop }
+import ./wares { Delivery, Ware }
+import ./word_lists { standard }
+
+const customers_file: [u8] = embed "../words/customers.txt"
+
+pub const hardest_level = 4
+pub type Level = Int where 1 <= it <= hardest_level
+
+// A wish is only ever made by trying an order on the hatter, so there's always a way to grant it.
+pub type Wish { pub readonly order: Phrase, pub readonly made: Slipped, pub readonly ware: Ware }
+
+fn Wish.granted_by(order: Phrase) -> Wish {
+  made = hatter.mishear(order, standard) else panic("{order.text()} has no slip")
+  :ware(ware) = Delivery.of(made.phrase) else panic("{made.phrase.text()} can't be delivered")
+  Wish { order, made, ware }
+}
+
+pub data Customer { level: Level, who: Text, plea: Text, wish: Wish }
+
+const regulars: List<Customer> = word_lists.entries(customers_file).map(line => read_customer(line))
+
+fn read_customer(line: Str) -> Customer {
+  [level, who, order, plea] =
+    line.split('|').map(field => field.trim()) else panic("expected four fields: {line}")
+  Customer {
+    level: Level(level.to_int() else panic("expected a level: {line}")),
+    who,
+    plea,
+    wish: Wish.granted_by(Phrase.read(phrases.spellings(order), standard)),
+  }
+}
+
+// The regulars who haven't come in yet.
+pub type Street { waiting: List<Customer> }
+
+pub fn Street.new(edit rng: Rng) -> Street {
+  var waiting = copy regulars
+  rng.shuffle(edit waiting)
+  Street { waiting }
+}
+
+// Returns the regular who is nearest to this level, or a passer-by once they've all been. Nobody
+// wants what the shop already has, so it's none if the shop has everything.
+pub fn Street.next(edit self, level: Level, shop: Shop, edit rng: Rng) -> Customer? {
+  @waiting.retain(customer => shop.count(:ware(customer.wish.ware)) == 0)
+  if @waiting.find_min_by(customer => (customer.level - level).abs()) is some(at) {
+    return @waiting.remove(at)
+  }
+
+  passer_by(shop, edit rng)
+}
+
+fn passer_by(shop: Shop, edit rng: Rng) -> Customer? {
+  wish = Wish.granted_by(try ideas.any_order(shop, edit rng))
+  names = ["the Bishop", "the Gryphon", "the Carpenter", "the Footman", "the Two of Spades"]
+  reasons = [
+    "It's for a bet.",
+    "It's for my aunt, who has everything else.",
+    "Don't ask.",
+    "I dreamed of it, and I don't like to waste a dream.",
+  ]
+
+  Customer {
+    level: 2,
+    who: names[rng.below(names.size)],
+    plea: "I must have {wish.ware.a()}. {reasons[rng.below(reasons.size)]}",
+    wish,
+  }
+}

@@ -1,0 +1,35 @@
+import ./helpers { phrase }
+
+fn check_wish(customer: Customer) {
+  wish = customer.wish
+  expect customer.plea.lower_ascii().contains(wish.ware.name)
+
+  backward = hatter.mishear(phrase(wish.order.text()), standard)
+  expect backward is some(made) and Delivery.of(made.phrase) == :ware(wish.ware)
+
+  outright = hatter.mishear(phrase(wish.ware.a()), standard)
+  expect outright is some(made) and Delivery.of(made.phrase) != :ware(wish.ware)
+}
+
+test "every regular gets their wish by an order that's backward, and not by asking outright" {
+  customer = regulars[each(0..regulars.size)]
+  check_wish(customer)
+  expect (customer.wish.made.slip is :trade(_, _)) == (customer.level < hardest_level)
+}
+
+test "so do passers-by, and nobody wants what the shop has" {
+  var rng = random.new(each(0..3)), shop = Shop.new(), street = Street.new(edit rng)
+  shop.add(:ware(regulars[0].wish.ware))
+  for _ in 0..regulars.size + 30 {
+    customer = street.next(1, shop, edit rng) else panic("nobody came")
+    check_wish(customer)
+    expect shop.count(:ware(customer.wish.ware)) == 0
+    shop.add(:ware(customer.wish.ware))
+  }
+}
+
+test "the customer suits the level" {
+  var rng = random.new(1), street = Street.new(edit rng)
+  level = Level(each(1..=hardest_level))
+  expect street.next(level, Shop.new(), edit rng)?.level == level
+}
