@@ -1,7 +1,7 @@
 // What the player means by a line.
 import ./phrases
 
-pub type Command = order(List<Text>) | shop | idea | help | quit
+pub type Command = order(List<Text>) | shop | idea | next | help | quit
 
 const requests: List<Text> = [
   "please", "can i have", "could i have", "may i have", "i would like", "i'd like", "i want",
@@ -13,6 +13,7 @@ pub fn Command.read(line: Str) -> Command {
   match spellings.join(" ")[..] {
     "shop" | "look" | "look around" | "inventory" => :shop
     "idea" | "ideas" => :idea
+    "next" | "skip" | "customer" => :next
     "help" | "hello" | "hi" => :help
     "" if line.contains("?") => :help
     "quit" | "exit" | "bye" | "goodbye" => :quit

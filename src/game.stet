@@ -1,5 +1,6 @@
 // One visit to the shop. Commands come in, and paragraphs go out.
 import ./commands { Command }
+import ./counter { Counter }
 import ./hatter
 import ./ideas
 import ./jokes
@@ -9,9 +10,12 @@ import ./shop { Shop }
 import ./wares { Delivery }
 import ./word_lists { standard }
 
-pub type Game { narrator: Narrator, shop: Shop = Shop.new() }
+pub type Game { narrator: Narrator, counter: Counter, shop: Shop = Shop.new() }
 
-pub fn Game.new(seed: Int) -> Game { Game { narrator: Narrator.new(seed) } }
+pub fn Game.new(seed: Int) -> Game {
+  var narrator = Narrator.new(seed)
+  Game { counter: Counter.new(edit narrator), narrator }
+}
 
 pub fn welcome() -> List<Text> {
   [
@@ -26,7 +30,11 @@ fn help() -> List<Text> {
   [
     "Order anything, in two words or more. The Hatter swaps the opening sounds if that makes real "
       + "words, so a cozy nook gets you a nosy cook. It's the sound that counts, and not the spelling.",
-    "shop - see what has been delivered\n" + "idea - get an order to try\n" + "quit - go home",
+    "A customer wants one particular thing, so you have to order it backward.",
+    "shop - see what has been delivered\n"
+      + "idea - get an order to try\n"
+      + "next - call in the next customer\n"
+      + "quit - go home",
   ]
 }
 
@@ -35,8 +43,9 @@ pub fn Game.respond(edit self, command: Command) -> List<Text> {
 
   match command {
     :order(spellings) => @take_order(Phrase.read(spellings, standard))
-    :shop => [@shop.listing().join("\n")]
+    :shop => [@shop.listing().join("\n")] + @counter.reminder()
     :idea => [suggestion(ideas.any_order(@shop, edit @narrator.rng))]
+    :next => @counter.call_next(@shop, edit @narrator)
     :help => help()
     :quit => [
       "\"Mind the step!\" called the Hatter. \"And do shake a tower! Take a shower! Take CARE!\"",
@@ -55,11 +64,10 @@ fn Game.take_order(edit self, order: Phrase) -> List<Text> {
 
   if narrator.tell_strangers(order, standard) is some(remark) { reply.push(remark) }
 
+  asked = Delivery.of(order)
   delivery = Delivery.of(slipped?.phrase else order)
   reply.push(@narrator.tell_delivery(delivery))
-  if jokes.about(delivery, Delivery.of(order), @shop, edit @narrator) is some(joke) {
-    reply.push(joke)
-  }
+  if jokes.about(delivery, asked, @shop, edit @narrator) is some(joke) { reply.push(joke) }
 
   @shop.add(delivery)
   if slipped is none {
@@ -68,7 +76,7 @@ fn Game.take_order(edit self, order: Phrase) -> List<Text> {
     reply.push(suggestion(lead))
   }
 
-  reply
+  reply + @counter.after_order(asked, delivery, @shop, edit @narrator)
 }
 
 fn suggestion(idea: Phrase?) -> Text {

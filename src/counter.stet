@@ -1,0 +1,112 @@
+// Serving the customers, one at a time.
+import ./customers { Customer, Level, Street, hardest_level }
+import ./narrator { Narrator, capitalized }
+import ./shop { Shop }
+import ./wares { Delivery }
+
+const orders_before_first_customer = 3
+const orders_between_customers = 1
+const customers_per_level = 2
+
+type State = quiet(orders_left: Int) | serving(Customer)
+
+pub type Counter {
+  street: Street,
+  state: State = :quiet(orders_before_first_customer),
+  pub readonly served: Size = 0,
+}
+
+pub fn Counter.new(edit narrator: Narrator) -> Counter {
+  Counter { street: Street.new(edit narrator.rng) }
+}
+
+pub fn Counter.customer(self) -> Customer? {
+  if @state is :serving(customer) { customer } else { none }
+}
+
+// `asked` is what the player's own words named, and `delivery` is what has just joined the shop.
+pub fn Counter.after_order(
+  edit self,
+  asked: Delivery,
+  delivery: Delivery,
+  shop: Shop,
+  edit narrator: Narrator,
+) -> List<Text> {
+  match @state {
+    :quiet(orders_left) if orders_left > 1 => {
+      @state = :quiet(orders_left - 1)
+      []
+    }
+    :quiet(_) => @call_next(shop, edit narrator)
+    :serving(customer) if delivery == :ware(customer.wish.ware) => {
+      thanks = tell_thanks(customer, edit narrator)
+      @served += 1
+      @state = :quiet(orders_between_customers)
+      [thanks, "(Customers served: {@served}. Order what you like, or type next for another.)"]
+    }
+    :serving(customer) if asked == :ware(customer.wish.ware) => [
+      "\"You can't just ASK him for it,\" groaned {customer.who}. \"You have to say it backward, "
+        + "so that it comes out {customer.wish.ware.name}.\"",
+    ]
+    :serving(_) => @reminder()
+  }
+}
+
+pub fn Counter.reminder(self) -> List<Text> {
+  customer = @customer() else return []
+  ["({capitalized(customer.who)} was waiting for {customer.wish.ware.a()}.)"]
+}
+
+// Sends away whoever is waiting, and lets in the next customer.
+pub fn Counter.call_next(edit self, shop: Shop, edit narrator: Narrator) -> List<Text> {
+  var reply = List<Text>()
+  if @state is :serving(customer) {
+    reply.push(
+      "\"You had only to say '{customer.wish.order.text()}',\" sniffed {customer.who}, and left."
+    )
+  }
+
+  some(customer) = @street.next(level_after(@served), shop, edit narrator.rng) else {
+    @state = :quiet(orders_between_customers)
+    return reply + ["Nobody came. There was nothing left to want."]
+  }
+
+  reply.push(tell_entrance(customer, shop, edit narrator))
+  if @served == 0 {
+    reply.push("(Find the order that he'll get wrong in just the right way.)")
+  }
+
+  @state = :serving(customer)
+  reply
+}
+
+// The customers get harder, and then start over from the easiest.
+fn level_after(served: Size) -> Level { served / customers_per_level % hardest_level + 1 }
+
+fn tell_entrance(customer: Customer, shop: Shop, edit narrator: Narrator) -> Text {
+  var manner = ""
+  if narrator.rng.choice(shop.stock) is some(:ware(ware)) {
+    manner = narrator.vary("entrance", [
+      ", stepping carefully over {ware.the()}",
+      ", with a stiff nod to {ware.the()}",
+      ", trying not to stare at {ware.the()}",
+      ", and hung a coat on {ware.the()}",
+    ])
+  }
+
+  "Ding! In came {customer.who}{manner}. \"{customer.plea}\""
+}
+
+// Whatever is delivered stays in the shop, so each customer has a reason to leave it behind.
+fn tell_thanks(customer: Customer, edit narrator: Narrator) -> Text {
+  it = customer.wish.ware.the()
+  excuse = narrator.vary("excuse", [
+    "\"Keep {it} for me. I'll call on Tuesday.\" It was never Tuesday in the Hatter's shop.",
+    "But {it} wouldn't go through the door, so they arranged visiting hours.",
+    "\"But I couldn't take {it} away from so many friends.\"",
+    "\"Now that I know where to find {it}, I feel much better already.\"",
+    "\"Send {it} on by post.\" The Hatter had eaten the last stamp.",
+  ])
+
+  "\"The very thing!\" cried {customer.who}, and stuck a feather in your hat. {excuse}"
+}

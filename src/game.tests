@@ -1,0 +1,42 @@
+fn Game.say(edit self, line: Str) -> Text { @respond(Command.read(line)).join(" ") }
+
+test "customer after customer can be served, and all that they wanted stays in the shop" {
+  var game = Game.new(each(0..3)), wanted = List<Delivery>()
+  for _ in 0..50 {
+    _ = game.say("next")
+    wish = game.counter.customer()?.wish else panic("nobody came")
+    expect game.say(wish.order.text()).contains("The very thing!")
+    wanted.push(:ware(wish.ware))
+  }
+
+  expect game.counter.served == 50 and game.shop.stock == wanted
+}
+
+table Line | text: Str {
+  slips    | "cozy nook"
+  backward | "nosy cook"
+  note     | "take a shower"
+  right    | "purple elephants"
+  stranger | "zat's boo of"
+  empty    | "the"
+  shop     | "shop"
+  idea     | "idea"
+  next     | "next"
+}
+
+test "whatever is typed gets a reply, and each order adds one thing to the shop" (
+  seed: Int,
+  lines: List<Line>,
+  junk: Text,
+) {
+  var game = Game.new(seed)
+  for line in lines {
+    before = game.shop.stock
+    expect not game.say(line.text).is_empty()
+    is_order = line is :slips | :backward | :note | :right | :stranger
+    expect game.shop.stock.starts_with(before)
+    expect game.shop.stock.size == before.size + if is_order { 1 } else { 0 }
+  }
+
+  expect not game.say(junk).is_empty()
+}
