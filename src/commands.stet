@@ -1,7 +1,7 @@
 // What the player means by a line.
 import ./phrases
 
-pub type Command = order(List<Text>) | shop | idea | next | help | quit
+pub type Command = order(List<Text>) | shop | idea | hint | next | help | quit
 
 const requests: List<Text> = [
   "please", "can i have", "could i have", "may i have", "i would like", "i'd like", "i want",
@@ -14,6 +14,7 @@ pub fn Command.read(line: Str) -> Command {
     "shop" | "look" | "look around" | "inventory" => :shop
     "idea" | "ideas" => :idea
     "next" | "skip" | "customer" => :next
+    "hint" => :hint
     "help" | "hello" | "hi" => :help
     "" if line.contains("?") => :help
     "quit" | "exit" | "bye" | "goodbye" => :quit

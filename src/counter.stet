@@ -1,6 +1,6 @@
 // Serving the customers, one at a time.
 import ./customers { Customer, Level, Street, hardest_level }
-import ./narrator { Narrator, capitalized }
+import ./narrator { Narrator, capitalized, marked }
 import ./shop { Shop }
 import ./wares { Delivery }
 
@@ -13,6 +13,7 @@ type State = quiet(orders_left: Int) | serving(Customer)
 pub type Counter {
   street: Street,
   state: State = :quiet(orders_before_first_customer),
+  hints_given: Size = 0,  // To the customer who is waiting.
   pub readonly served: Size = 0,
 }
 
@@ -57,6 +58,27 @@ pub fn Counter.reminder(self) -> List<Text> {
   ["({capitalized(customer.who)} was waiting for {customer.wish.ware.a()}.)"]
 }
 
+// Gives away more each time: which sounds move, then one word, and then the whole order.
+pub fn Counter.hint(edit self) -> Text? {
+  wish = (try @customer()).wish
+  @hints_given += 1
+  whisper = match @hints_given {
+    1 => {
+      how = if wish.made.slip is :trade(_, _) {
+        "swap these two sounds"
+      } else {
+        "move all three sounds along one"
+      }
+
+      "Say it aloud, and {how}: {marked(wish.made.phrase, wish.order)}."
+    }
+    2 => "The first word to say is '{wish.order.words[0].spelling}'."
+    else => "Oh, just say '{wish.order.text()}'."
+  }
+
+  "The Dormouse opened one eye. \"{whisper}\""
+}
+
 // Sends away whoever is waiting, and lets in the next customer.
 pub fn Counter.call_next(edit self, shop: Shop, edit narrator: Narrator) -> List<Text> {
   var reply = List<Text>()
@@ -73,10 +95,11 @@ pub fn Counter.call_next(edit self, shop: Shop, edit narrator: Narrator) -> List
 
   reply.push(tell_entrance(customer, shop, edit narrator))
   if @served == 0 {
-    reply.push("(Find the order that he'll get wrong in just the right way.)")
+    reply.push("(Find the order that he'll get wrong in just the right way. Type hint for help.)")
   }
 
   @state = :serving(customer)
+  @hints_given = 0
   reply
 }
 

@@ -42,4 +42,16 @@ test "a customer who is sent away gives the answer, and doesn't count" {
   expect scene.customer().who != first.who and scene.counter.served == 0
 }
 
+test "hints give away more each time, and start over for each customer" {
+  var scene = Scene.new()
+  expect scene.counter.hint() is none
+  for _ in 0..2 {
+    _ = scene.next()
+    order = scene.customer().wish.order
+    expect scene.counter.hint() is some(first) and first.count("[") == 2
+    expect scene.counter.hint() is some(second) and second.contains("'{order.words[0].spelling}'")
+    expect scene.counter.hint() is some(third) and third.contains("'{order.text()}'")
+  }
+}
+
 expect List.filled_by(10, served => Int(level_after(served))) == [1, 1, 2, 2, 3, 3, 4, 4, 1, 1]

@@ -33,6 +33,7 @@ fn help() -> List<Text> {
     "A customer wants one particular thing, so you have to order it backward.",
     "shop - see what has been delivered\n"
       + "idea - get an order to try\n"
+      + "hint - get help with a customer, and more each time you ask\n"
       + "next - call in the next customer\n"
       + "quit - go home",
   ]
@@ -45,6 +46,7 @@ pub fn Game.respond(edit self, command: Command) -> List<Text> {
     :order(spellings) => @take_order(Phrase.read(spellings, standard))
     :shop => [@shop.listing().join("\n")] + @counter.reminder()
     :idea => [suggestion(ideas.any_order(@shop, edit @narrator.rng))]
+    :hint => [@counter.hint() else suggestion(ideas.any_order(@shop, edit @narrator.rng))]
     :next => @counter.call_next(@shop, edit @narrator)
     :help => help()
     :quit => [

@@ -21,6 +21,7 @@ table Line | text: Str {
   empty    | "the"
   shop     | "shop"
   idea     | "idea"
+  hint     | "hint"
   next     | "next"
 }
 

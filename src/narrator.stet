@@ -48,7 +48,7 @@ pub fn Narrator.tell_slip(edit self, order: Phrase, made: Slipped) -> List<Text>
 }
 
 // Writes a phrase with brackets around each opening that differs from the other phrase's.
-fn marked(phrase: Phrase, other: Phrase) -> Text {
+pub fn marked(phrase: Phrase, other: Phrase) -> Text {
   phrase.text_by((at, word) => {
     if word.sound == other.words[at].sound { word.spelling } else { word.bracketed() }
   })
