@@ -1,12 +1,14 @@
 // Serving the customers, one at a time.
 import ./customers { Customer, Level, Street, hardest_level }
 import ./narrator { Narrator, capitalized, marked }
+import ./party
 import ./shop { Shop }
 import ./wares { Delivery }
 
 const orders_before_first_customer = 3
 const orders_between_customers = 1
 const customers_per_level = 2
+const customers_per_party = customers_per_level * hardest_level
 
 type State = quiet(orders_left: Int) | serving(Customer)
 
@@ -40,10 +42,15 @@ pub fn Counter.after_order(
     }
     :quiet(_) => @call_next(shop, edit narrator)
     :serving(customer) if delivery == :ware(customer.wish.ware) => {
-      thanks = tell_thanks(customer, edit narrator)
+      var reply: List<Text> = [tell_thanks(customer, edit narrator)]
       @served += 1
       @state = :quiet(orders_between_customers)
-      [thanks, "(Customers served: {@served}. Order what you like, or type next for another.)"]
+      if @served % customers_per_party == 0 { reply.append(party.tell(shop, edit narrator.rng)) }
+      to_go = customers_per_party - @served % customers_per_party
+      reply.push(
+        "(Feathers: {@served}. {to_go} more for a tea party. Order anything, or type next.)"
+      )
+      reply
     }
     :serving(customer) if asked == :ware(customer.wish.ware) => [
       "\"You can't just ASK him for it,\" groaned {customer.who}. \"You have to say it backward, "

@@ -2,10 +2,12 @@ fn Game.say(edit self, line: Str) -> Text { @respond(Command.read(line)).join(" 
 
 test "customer after customer can be served, and all that they wanted stays in the shop" {
   var game = Game.new(each(0..3)), wanted = List<Delivery>()
-  for _ in 0..50 {
+  for served in 1..=50 {
     _ = game.say("next")
     wish = game.counter.customer()?.wish else panic("nobody came")
-    expect game.say(wish.order.text()).contains("The very thing!")
+    reply = game.say(wish.order.text())
+    expect reply.contains("The very thing!")
+    expect reply.contains("declared a tea party") == (served % 8 == 0)
     wanted.push(:ware(wish.ware))
   }
 

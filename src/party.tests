@@ -1,0 +1,8 @@
+import ./helpers { ware }
+
+test "each guest gets one part that suits it" {
+  var shop = Shop.new(), rng = random.new(each(0..3))
+  for line in ["nosy cook", "cozy nook", "nosy cook", "sticky pie"] { shop.add(:ware(ware(line))) }
+  expect tell(shop, edit rng)[1]
+    == "It was held in the cozy nook. The nosy cook poured. Everyone had a slice of the sticky pie."
+}
