@@ -62,11 +62,13 @@ fn add_things(edit words: Map<Text, Word>, line: Str) {
   }
 }
 
-// A plural that the lists spell out keeps the meaning that they give it, as "shorts" does.
+// A plural that the lists spell out keeps the meaning that they give it, as "shorts" and "does" do.
 fn add_plural(edit words: Map<Text, Word>, singular: Str, sound: Sound, kind: Kind) {
   spelling = sounds.plural_spelling(singular)
   edit plural = words.get_or_insert(spelling, Word { spelling, sound: sound.plural() })
-  if plural.thing is none { plural.thing = Thing { kind, form: :plural } }
+  if plural.thing is none and plural.sound == sound.plural() {
+    plural.thing = Thing { kind, form: :plural }
+  }
 }
 
 fn add_qualities(edit words: Map<Text, Word>, line: Str) {

@@ -64,3 +64,19 @@ test "a stranger gets the commonest sound for its spelling" {
   expect standard.hear("cat's") == word("cats")
   expect not standard.sounds.has(standard.hear(each("xylophone", "brr", "42", "é")).sound)
 }
+
+test "every opening is one that English has" {
+  english =
+    "|B|B L|B R|B Y|CH|D|DH|D R|D W|F|F L|F R|F Y|G|G L|G R|HH|HH Y|JH|K|K L|K R|K W|K Y|L|M|"
+      + "M Y|N|P|P L|P R|P Y|R|S|S F|SH|SH R|S K|S K R|S K W|S L|S M|S N|S P|S P L|S P R|S T|S T R|S W|"
+      + "T|TH|TH R|T R|T W|V|V Y|W|Y|Z"
+  expect standard.words.keys().filter(entry => not english.split('|').has(entry.sound.opening))
+    == []
+}
+
+test "openings that the spelling hides" {
+  expect ["chord", "sugar", "thyme", "llama"].map(spelling => word(spelling).sound.opening)
+    == ["K", "SH", "T", "L"]
+}
+
+test "a word that only looks like a plural isn't one" { expect word("does").thing is none }

@@ -128,10 +128,11 @@ notion: drip drop fable fact fall fear fever fib fight flick flip flock flop fri
 notion: goal group habit heap herd hike hint history hobby hop hope hour hug hunch hunt itch jig job
 notion: joke jump kick kiss lack law leap lecture lie light line load look loss lump march mark mess
 notion: mile mob mood muddle mystery name nap nod pain pair part party piece plan play plot prank
-notion: pun push quest queue quiz race raid rest rhyme riddle ride rule scare scene scheme scratch
+notion: pun push quest queue race raid rest rhyme riddle ride rule scare scene scheme scratch
 notion: search secret shape shave shiver shock show sip skip slap slice slip smell spell sport spot
 notion: stain stitch story stunt summer swarm swim tale tap task taste team term test thought thrill
 notion: tickle time tip trick trip troop truth twist twitch view walk war wedding week wink winter
 notion: wish word work worry year
+notion irregular: quiz
 notion uncounted: bliss chess danger doom fame fun glee gloom glory greed grief heat jazz joy love
 notion uncounted: luck news peace pity power pride rage shame sleep speed trouble

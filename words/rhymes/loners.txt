@@ -11,12 +11,12 @@ ER AE F: giraffe=JH; IY B R AH: zebra; EH NG G W IH N: penguin; AE N D AH: panda
 AA L F IH N: dolphin; AE M S T ER: hamster; IH K AH N: chicken; AA NG K IY: donkey; ER AH L: squirrel
 AH T ER F L AY: butterfly; AA N S T ER: monster; AA B S T ER: lobster; AO L R AH S: walrus; OY S T ER: oyster
 AA K AH D AY L: crocodile; AE NG G ER UW: kangaroo; IH P OW: hippo; EH JH HH AA G: hedgehog; AE JH ER: badger
-AO R M AW S: dormouse; AH M IH NG G OW: flamingo; IY T AH L: beetle; IH JH AH N: pigeon; AA M AH: llama
+AO R M AW S: dormouse; AH M IH NG G OW: flamingo; IY T AH L: beetle; IH JH AH N: pigeon; AA M AH: llama=L
 OW B AA T: robot; AY R AH T: pirate; IH N S EH S: princess; AA K T ER: doctor; ER M EY D: mermaid; AH CH AH S: duchess
 AA B L IH N: goblin; OW M AE N: snowman; IH L D R AH N: children; UH M AH N: woman; AE P T AH N: captain
 IY T S AH: pizza; AH N AE N AH: banana; AO K L AH T: chocolate; AE N D W IH CH: sandwich; ER G ER: burger
 EH M AH N: lemon; EH L AH N: melon; AH T EY T OW: potato; AH M EY T OW: tomato; AO S IH JH: sausage
-AE N K EY K: pancake; AH P K EY K: cupcake; IH S K IH T: biscuit; UH D IH NG: pudding; UH G ER: sugar; EH P ER: pepper
+AE N K EY K: pancake; AH P K EY K: cupcake; IH S K IH T: biscuit; UH D IH NG: pudding; UH G ER: sugar=SH; EH P ER: pepper
 AO B EH R IY: strawberry; AA P K AO R N: popcorn; AH N Y AH N: onion; AE B IH JH: cabbage; EY K AH N: bacon
 IY N AH T: peanut; AH M P K IH N: pumpkin; AH SH R UW M: mushroom; AA F AH L: waffle; OW N AH T: doughnut
 IY P AA T: teapot; IY K AH P: teacup; AO S ER: saucer; AH M B R EH L AH: umbrella; AH L UW N: balloon

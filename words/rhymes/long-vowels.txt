@@ -32,7 +32,7 @@ AY D: bride dried fried glide guide hide pride ride side slide stride tide tied 
 AY F: knife life wife; AY V Z: knives wives
 AY K: bike hike like pike spike strike trike
 AY L: aisle dial file isle mile pile smile stile style tile vile while; AY L D: child mild piled tiled wild
-AY M: chime climb crime dime grime lime mime prime rhyme slime thyme time
+AY M: chime climb crime dime grime lime mime prime rhyme slime thyme=T time
 AY N: brine dine fine line mine nine pine shine shrine sign spine swine twine vine whine wine
 AY N D: bind blind find grind kind lined mind rind signed
 AY P: gripe pipe ripe stripe swipe type wipe; AY P T: striped wiped
@@ -91,7 +91,7 @@ EH R D: scared shared
 IH R: beer cheer clear dear deer ear fear gear hear here near peer pier rear smear sneer spear sphere steer year
 IH R D: beard feared weird
 AO R: boar bore chore core door drawer floor four more oar ore poor pore pour roar score shore snore soar sore store tore war wore
-AO R CH: porch scorch torch; AO R D: board bored chord cord ford gourd hoard lord sword=S ward
+AO R CH: porch scorch torch; AO R D: board bored chord=K cord ford gourd hoard lord sword=S ward
 AO R F: dwarf wharf; AO R K: cork fork pork stork; AO R M: dorm form storm swarm warm
 AO R N: born corn horn scorn sworn thorn torn warn worn; AO R S: coarse course force hoarse horse source
 AO R T: court fort port quart short snort sort sport wart; AO R TH: fourth north
