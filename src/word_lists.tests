@@ -25,9 +25,10 @@ test "words are known by their sound" {
   expect word("pear").sound.rest != word("fear").sound.rest
 }
 
+// A few of these are harmless alone, but not in a phrase.
 test "no slip can make a word that's unfit for a child" {
   unfit = "arse ass bastard bitch boob chink cock coon crap cunt damn dick dyke fag fuck hell hoe "
-    + "piss porn prick pussy rape sex shit slave slut spook tit turd twat wank whore"
+    + "hooter job piss porn prick pussy rape sex shit slave slut spook tit turd twat wank whore"
   expect unfit.words().filter(spelling => standard.find(spelling) is not none) == []
 }
 

@@ -68,7 +68,7 @@ object: cot couch cradle crank crate crib crock cross crutch cube cup cushion da
 object: dish disk doll dollar dolly door drain drawer drill drum dryer dummy easel fan feather fence
 object: fiddle file flag flagon flap flask flute flyer folder fork fountain frame fridge fryer
 object: funnel fuse gate gem gift glass globe gong graph grate grater griddle grill guitar hammer
-object: hamper handle harp hatch hinge hive hook hoop hooter horn hose hull hutch icicle jar jug keg
+object: hamper handle harp hatch hinge hive hook hoop horn hose hull hutch icicle jar jug keg
 object: kettle key kit kite knob knot label ladder ladle lamp lance laser latch leash letter lid
 object: lighter link list lock locker loom lute lyre map mast mat match mirror mop mug muzzle nail
 object: needle nest net nib nickel note oar pack packet pad paddle page pail pan pane panel paper
@@ -125,7 +125,7 @@ noise: wheeze whine whir woof yap yawn yell yelp
 notion: bath battle bet birthday bite blot blow blunder bump bunch burn charm chill chunk clan class
 notion: clue crack craze crime crowd cuddle curse curve dance dare day deal debt deed dive dot dream
 notion: drip drop fable fact fall fear fever fib fight flick flip flock flop fright game gang gap
-notion: goal group habit heap herd hike hint history hobby hop hope hour hug hunch hunt itch jig job
+notion: goal group habit heap herd hike hint history hobby hop hope hour hug hunch hunt itch jig
 notion: joke jump kick kiss lack law leap lecture lie light line load look loss lump march mark mess
 notion: mile mob mood muddle mystery name nap nod pain pair part party piece plan play plot prank
 notion: pun push quest queue race raid rest rhyme riddle ride rule scare scene scheme scratch

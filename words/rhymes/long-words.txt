@@ -95,7 +95,7 @@ OW N IY: bony phony pony stony; OW P IY: dopey soapy; OW S T ER: coaster poster 
 OW S T IH D: roasted toasted; OW T IH NG: boating floating gloating; OW Z IY: cozy dozy nosy posy rosy
 OW SH AH N: lotion ocean potion; OW V ER: clover over rover
 UW D AH L: doodle noodle poodle strudel; UW IY: chewy gooey; UW IH NG: chewing cooing doing mooing
-UW M IY: gloomy roomy; UW P IY: droopy loopy soupy; UW T IH NG: hooting shooting tooting; UW T ER: hooter scooter tutor
+UW M IY: gloomy roomy; UW P IY: droopy loopy soupy; UW T IH NG: hooting shooting tooting; UW T ER: scooter tutor
 AW L IH NG: growling howling prowling scowling; AW N S IH NG: bouncing pouncing; AW D ER: chowder powder
 AW N T AH N: fountain mountain; AW T IH NG: pouting shouting sprouting; OY AH L: loyal royal
 AO K IH NG: squawking talking walking; AO L IH NG: bawling crawling falling; AO N IH NG: awning yawning

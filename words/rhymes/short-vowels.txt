@@ -25,7 +25,7 @@ AE S K: ask bask cask flask mask task; AE S P: asp clasp gasp grasp
 AE S T: blast cast fast last mast past vast
 AE T: bat brat cat chat fat flat gnat hat mat pat rat sat spat splat vat
 AE TH: bath math path wrath; AE V: have; AE Z: as has jazz
-AA B: blob bob cob job knob mob rob snob sob swab throb
+AA B: blob bob cob knob mob rob snob sob swab throb
 AA CH: blotch notch watch; AA JH: dodge lodge
 AA D: clod cod nod odd plod pod prod rod squad wad
 AA G: bog clog cog dog flog fog frog hog jog log smog
