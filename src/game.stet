@@ -21,7 +21,8 @@ pub fn welcome() -> List<Text> {
   [
     "THE HATTER'S SLIPS",
     "The bell jangled as you came in, and the Hatter dropped everything he was holding. "
-      + "\"Anything you like!\" he cried. \"I have a half-warmed fish to be of service. A half-formed wish! Do order something.\"",
+      + "\"Anything you like!\" he cried. \"I have a half-warmed fish to be of service. "
+      + "A half-formed wish! Do order something.\"",
     "(Type an order, such as: a cozy nook. Or type help.)",
   ]
 }
@@ -56,6 +57,12 @@ pub fn Game.respond(edit self, command: Command) -> List<Text> {
 }
 
 fn Game.take_order(edit self, order: Phrase) -> List<Text> {
+  // The shop gains what he heard, and it's the order itself only if he made no slip.
+  claim if not order.words.is_empty() {
+    @shop.stock
+      == old @shop.stock + [Delivery.of(hatter.mishear(order, standard)?.phrase else order)]
+  }
+
   if order.words.is_empty() { return ["\"Yes, but a WHAT?\" said the Hatter."] }
 
   slipped = hatter.mishear(order, standard)

@@ -119,7 +119,7 @@ fn mishaps(actor: Ware, other: Str) -> List<Text> {
   it = actor.the()
   match actor.kind {
     :food => ["the Hatter served {it} on top of {other}, and called it a salad."]
-    :garment => ["the Hatter dressed {other} in {it}, and wished it good morning."]
+    :garment => ["the Hatter dressed {other} in {it}, and said good morning."]
     :vehicle => ["the Hatter loaded {other} onto {it}, and charged half fare."]
     :plant => ["{it} began to grow all over {other}."]
     :body => ["the Hatter fitted {it} to {other}, and everyone wished that he hadn't."]

@@ -12,3 +12,25 @@ expect_text 'a [c]ozy [n]ook -> a [n]osy [c]ook'
 # Bytes that aren't text count as spaces.
 printf 'funny\377\033bone\n' | "$PROGRAM" > out
 expect_text '[b]unny [ph]one'
+
+# An order has no limit on its length. This one has 300 words, and thousands of real slips.
+yes 'cozy nook funny bone bad salad' | head -n 50 | tr '\n' ' ' | "$PROGRAM" > out
+expect_text 'At once!'
+
+# A long visit fills the shop.
+{ yes 'cozy nook' | head -n 1000; echo shop; } | "$PROGRAM" > out
+expect_text '* a nosy cook, reading your letters (ordered 1000 times)'
+
+# He answers each line before the next is typed.
+mkfifo typed
+"$PROGRAM" < typed > out &
+exec 3> typed
+echo 'jelly beans' >&3
+tries=0
+until grep -qF '[b]elly [j]eans' out || [ "$tries" = 200 ]; do
+  sleep 0.1
+  tries=$((tries + 1))
+done
+expect_text '[b]elly [j]eans'
+exec 3>&-
+wait $!
