@@ -13,3 +13,16 @@
 4. He gets my order right when no real swap exists, and only then.
 5. Whatever he delivers stays in the shop.
 6. Every customer can be satisfied by ordering backward, and never by asking outright.
+
+## Other rules
+- An opening is every consonant before the first vowel, and moves whole. It may be empty, so "oiled box" becomes "boiled ox".
+- Each spelling has one pronunciation. "Bow" rhymes with "toe", and "tear" with "chair".
+- Two rhymes can trade, and then they only change places, as "fat cat" and "cat fat" do.
+- He guesses that an unknown word rhymes with the known words that end the same way, and says so. It has to come out as a known word, or else there's no slip.
+- When he gets an order right, he repeats the player's own words, whatever they are. An unknown word is taken to name a thing.
+- A phrase is deliverable if it's a thing, with any describing words before it, or several such joined by words like "of" and "and".
+- Creatures are the most picturable, then people, and so on down to noises and notions. Of equal slips, he takes the leftmost trade, and a hop last. The same order always gets the same slip.
+- "Please", "may I have" and the like aren't part of an order. A command is a command only when it's alone on its line.
+- The first customer comes after three orders, and each later one an order after the last was served. Nobody wants what the shop already has.
+- A customer waits for ever. One who is sent away by `next` gives the answer, and doesn't come back.
+- The shop lasts for one visit, and nothing is saved.
