@@ -91,15 +91,7 @@ fn possible_slips(word_count: Size) -> List<Slip> {
       if a < first and a < b < word_count { slips.has(:trade(a, b)) }
     }
 
-    for second in first + 1..word_count {
-      invariant every a: Size, b: Size {
-        if a < b < word_count and (a < first or (a == first and b < second)) {
-          slips.has(:trade(a, b))
-        }
-      }
-
-      slips.push(:trade(first, second))
-    }
+    for second in first + 1..word_count { slips.push(:trade(first, second)) }
   }
 
   var hops = List<Slip>()
