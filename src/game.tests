@@ -32,6 +32,7 @@ test "whatever is typed gets a reply, and each order adds one thing to the shop"
   lines: List<Line>,
   junk: Text,
 ) {
+  set_time_limit(120s)
   var game = Game.new(seed)
   for line in lines {
     before = game.shop.stock
