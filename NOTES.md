@@ -1,10 +1,7 @@
 # Notes
 
 ## Open questions about the spec
-- **Do little words trade sounds?** Here they don't. "A", "the", "of", "and" and their kind stay put, so that a pack of lies becomes a lack of pies, and a cat in a hat never becomes "at kin a hat".
-- **Which three words can a sound hop along?** Here, three in a row, not counting little words. Two words can trade from any distance.
-- **What if the only real swaps name nothing that he can deliver?** Here he still slips. He writes the result on a slip of paper, and pins that up.
-- **Does a customer take the thing away?** The spec says that a delivery stays in the shop, so here every customer finds a reason to leave it.
+None.
 
 ## Rules that must always hold
 1. A slip moves only opening sounds. None is added or lost, and the rest of each word stays as it was.
@@ -15,6 +12,10 @@
 6. Every customer can be satisfied by ordering backward, and never by asking outright.
 
 ## Other rules
+- Little words never trade. "A", "the", "of", "and" and their kind stay put, so that a pack of lies becomes a lack of pies, and a cat in a hat never becomes "at kin a hat".
+- A hop takes three words in a row, not counting little words. Two words can trade from any distance.
+- If the only real swaps name nothing that he can deliver, he still slips. He writes the result on a slip of paper, and pins that up.
+- Customers leave their things in the shop, and each finds a reason to.
 - An opening is every consonant before the first vowel, and moves whole. It may be empty, so "oiled box" becomes "boiled ox".
 - Each spelling has one pronunciation. "Bow" rhymes with "toe", and "tear" with "chair".
 - Two rhymes can trade, and then they only change places, as "fat cat" and "cat fat" do.
