@@ -14,6 +14,30 @@ test "customer after customer can be served, and all that they wanted stays in t
   expect game.counter.served == 50 and game.shop.stock == wanted
 }
 
+// Sends customers away until this one is waiting.
+fn Game.call_in(edit self, who: Str) {
+  for _ in 0..100 {
+    _ = @say("next")
+    if @counter.customer()?.who == who { return }
+  }
+
+  panic("{who} never came")
+}
+
+test "a polite order serves a customer, but not by asking outright" {
+  var game = Game.new(1)
+  game.call_in("the Bashful Duke")
+  expect game.say("Can I please have a kissing hat?").contains("You can't just ASK him for it")
+  expect game.say("Can I please have a hissing cat?").contains("The very thing!")
+}
+
+test "manners alone order nothing, and hello alone gives help" {
+  var game = Game.new(1)
+  expect game.say(each("Thank you", "can I please have")) == "\"Yes, but a WHAT?\" said the Hatter."
+  expect game.say("Hello") == help().join(" ")
+  expect game.shop.stock.is_empty()
+}
+
 table Line | text: Str {
   slips    | "cozy nook"
   backward | "nosy cook"

@@ -20,6 +20,28 @@ test "a cozy nook gets a nosy cook" with scenarios {
   })
 }
 
+test "asking nicely gets a nosy cook too" with scenarios {
+  line = each(
+    "Can I please have a cozy nook?",
+    "I'll have a cozy nook",
+    "A cozy nook, thanks",
+    "Could you get me a cozy nook?",
+    "I would like to order a cozy nook",
+    "Hello, may I please get a cozy nook, please? Thank you!",
+  )
+  with_game(() => {
+    expect run_command("--seed 1", input: line) == run_command("--seed 1", input: "a cozy nook")
+  })
+}
+
+test "words that only look like manners stay in the order" with scenarios {
+  with_game(() => {
+    expect visit("Can of worms").contains("\"Can of worms,\" said the Hatter, and stopped.")
+    expect visit("get well card").contains("\"Get well card,\" said the Hatter, and stopped.")
+    expect visit("Thank you card").contains("thank [y]ou [c]ard -> thank [c]oo [y]ard")
+  })
+}
+
 test "he's astonished to get an order right" with scenarios {
   with_game(() => {
     story = visit("a purple elephant")
