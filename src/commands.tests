@@ -1,0 +1,96 @@
+// Every form of manners that can start a line, written out apart from the code's own list.
+const starts: List<Text> = [
+  "hello",
+  "hi",
+  "can I have",
+  "can I get",
+  "can I order",
+  "could I have",
+  "could I get",
+  "could I order",
+  "may I have",
+  "may I get",
+  "may I order",
+  "give me",
+  "can you give me",
+  "could you give me",
+  "will you give me",
+  "would you give me",
+  "bring me",
+  "can you bring me",
+  "could you bring me",
+  "will you bring me",
+  "would you bring me",
+  "get me",
+  "can you get me",
+  "could you get me",
+  "will you get me",
+  "would you get me",
+  "I want",
+  "I want to have",
+  "I want to order",
+  "I need",
+  "I need to have",
+  "I need to order",
+  "I'd like",
+  "I'd like to have",
+  "I'd like to order",
+  "I would like",
+  "I would like to have",
+  "I would like to order",
+  "I'll have",
+  "I will have",
+  "order",
+]
+
+type Start = Size where it < starts.size
+
+table End   | text: Str {
+  thanks    | "thanks"
+  thank_you | "thank you"
+}
+
+// All but the first two have part of a form, or a whole one where it doesn't count.
+table Order       | text: Str {
+  nothing         | ""
+  plain           | "a cozy nook"
+  can             | "can of worms"
+  get             | "get well card"
+  can_i           | "can i keep"
+  would_you       | "would you rather"
+  like            | "i like mice"
+  starts_with_end | "thank you card"
+  ends_with_start | "law and order"
+  ends_with_you   | "a hat for you"
+  ends_with_thank | "a hat to thank"
+  both_in_middle  | "a give me thanks badge"
+  longer_words    | "orders of pleased hippos"
+}
+
+fn Order.command(self) -> Command { :order(@text.words().map(word => copy word)) }
+
+test "each form of manners is dropped whole, and takes nothing else with it" {
+  start = starts[each(0..starts.size)]
+  for order in Order.all {
+    expect Command.read("{start}, {order.text}, please") == order.command()
+  }
+}
+
+test "an order is the same with any manners as without them" (
+  order: Order,
+  before: List<Start>,
+  after: List<End>,
+  pleases: List<Size>,
+) {
+  parts = before.map(start => starts[start]) + [order.text] + after.map(end => copy end.text)
+  var words = parts.join(" ").words().map(word => copy word)
+  for at in pleases { words.insert(at % (words.size + 1), "PLEASE!") }
+
+  line = words.join(" ")
+  expect Command.read(line) == if line is "hello" | "hi" { :help } else { order.command() }
+}
+
+test "a command with manners isn't alone on its line, so it's an order" {
+  command = each("shop", "idea", "hint", "next", "help", "quit")
+  expect Command.read("{command}, please") == :order([command])
+}
