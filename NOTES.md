@@ -1,7 +1,7 @@
 # Notes
 
 ## Open questions about the spec
-None.
+- **Can a command have manners?** Here it can't, since commands are as before. "Hint, please" orders a hint, and "hello, please" is nothing but manners.
 
 ## Rules that must always hold
 1. A slip moves only opening sounds. None is added or lost, and the rest of each word stays as it was.
@@ -10,6 +10,7 @@ None.
 4. He gets my order right when no real swap exists, and only then.
 5. Whatever he delivers stays in the shop.
 6. Every customer can be satisfied by ordering backward, and never by asking outright.
+7. An order gets the same answer with its manners as without them.
 
 ## Other rules
 - Little words never trade. "A", "the", "of", "and" and their kind stay put, so that a pack of lies becomes a lack of pies, and a cat in a hat never becomes "at kin a hat".
@@ -23,7 +24,9 @@ None.
 - When he gets an order right, he repeats the player's own words, whatever they are. An unknown word is taken to name a thing.
 - A phrase is deliverable if it's a thing, with any describing words before it, or several such joined by words like "of" and "and".
 - Creatures are the most picturable, then people, and so on down to noises and notions. Of equal slips, he takes the leftmost trade, and a hop last. The same order always gets the same slip.
-- "Please", "may I have" and the like aren't part of an order. A command is a command only when it's alone on its line.
+- A command is a command only when it's alone on its line, so "hello" alone gives help.
+- Any other line with nothing but manners gets "Yes, but a WHAT?", and adds nothing to the shop.
+- Every "thanks" and "thank you" at the end of a line is dropped, however many there are.
 - The first customer comes after three orders, and each later one an order after the last was served. Nobody wants what the shop already has.
 - A customer waits for ever. One who is sent away by `next` gives the answer, and doesn't come back.
 - The shop lasts for one visit, and nothing is saved.

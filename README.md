@@ -24,6 +24,18 @@ Type one order on each line, or one of these:
 | `next` | calls in the next customer |
 | `help`, `quit` | explain the game, and end it |
 
+You may ask nicely. These are manners, and no part of an order:
+- "please", wherever it stands
+- at the end, "thanks" or "thank you"
+- at the start, as many of these as you like, in any order:
+  - "hello" or "hi"
+  - "can I", "could I" or "may I", and then "have", "get" or "order"
+  - "give me", "bring me" or "get me", perhaps after "can you", "could you", "will you" or "would you"
+  - "I want", "I need", "I'd like" or "I would like", perhaps followed by "to have" or "to order"
+  - "I'll have", "I will have" or "order"
+
+Only a whole form counts, so a can of worms keeps its can. He takes any other politeness as part of the order.
+
 With `--seed 7`, or any other number, the same lines always get the same story.
 
 He knows about 3,500 words and their plurals, in an American accent. They're in words/, along with the gags and the customers. Each file's top says how to add to it, and words/rhymes/short-vowels.txt says it for the rhymes.
@@ -38,6 +50,7 @@ These hold for any order and any vocabulary. A swap is a trade between any two w
 
 ## What's only tested
 - Reading a line into words, guessing the sound of an unknown word, and printing the result.
+- That manners make no difference to an order. That's tested for every form, and for generated mixes of them.
 - Which phrases count as deliverable, and how picturability is scored.
 - That no other spelling of a swap would have been better. That's compared with a slow model.
 - That each customer's wish is granted by an order that's backward, and not by asking outright. That's tested for every customer in words/customers.txt, and for a sample of the made-up ones who follow.

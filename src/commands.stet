@@ -3,10 +3,25 @@ import ./phrases
 
 pub type Command = order(List<Text>) | shop | idea | hint | next | help | quit
 
-const requests: List<Text> = [
-  "please", "can i have", "could i have", "may i have", "i would like", "i'd like", "i want",
-  "i need", "give me", "bring me", "get me", "order",
-]
+// Each form is a list of words.
+const leading_manners: List<List<Text>> = forms(["hello|hi"])
+  + forms(["can i|could i|may i", "have|get|order"])
+  + forms(["|can you|could you|will you|would you", "give me|bring me|get me"])
+  + forms(["i want|i need|i'd like|i would like", "|to have|to order"])
+  + forms(["i'll have|i will have|order"])
+
+const trailing_manners: List<List<Text>> = forms(["thanks|thank you"])
+
+// Returns every way to say one choice from each part. Bars separate the choices, and a choice may
+// be empty.
+fn forms(parts: [Str]) -> List<List<Text>> {
+  var said: List<List<Text>> = [[]]
+  for part in parts {
+    said = said.flat_map(start => part.split('|').map(choice => start + phrases.spellings(choice)))
+  }
+
+  said
+}
 
 pub fn Command.read(line: Str) -> Command {
   spellings = phrases.spellings(line)
@@ -24,15 +39,17 @@ pub fn Command.read(line: Str) -> Command {
 
 // Drops the words of "please may I have a hat" that aren't part of the order.
 fn without_manners(spellings: [Text]) -> List<Text> {
-  var left = if spellings.last() is some("please") {
-    spellings[..spellings.size - 1]
-  } else {
-    spellings
+  words = spellings.filter(word => word != "please")
+  var left = words[..]
+
+  // The longest form wins, or "I want to have a hat" would order "to have a hat".
+  while leading_manners.filter(form => left.starts_with(form)).max_by(form => form.size)
+      is some(form) {
+    left = left[form.size..]
   }
 
-  for request in requests {
-    words = phrases.spellings(request)
-    if left.first_items(words.size) == words { left = left[words.size..] }
+  while trailing_manners.first_where(form => left.ends_with(form)) is some(form) {
+    left = left[..left.size - form.size]
   }
 
   copy left
