@@ -1,3 +1,5 @@
+import ./helpers { has_listed_word, phrase }
+
 fn Game.say(edit self, line: Str) -> Text { @respond(Command.read(line)).join(" ") }
 
 test "customer after customer can be served, and all that they wanted stays in the shop" {
@@ -36,6 +38,36 @@ test "manners alone order nothing, and hello alone gives help" {
   expect game.say(each("Thank you", "can I please have")) == "\"Yes, but a WHAT?\" said the Hatter."
   expect game.say("Hello") == help().join(" ")
   expect game.shop.stock.is_empty()
+}
+
+// The order that the Dormouse suggests in this reply has to slip to a thing, with no listed word.
+fn check_suggestion(reply: Str) {
+  (_, some(rest)) = reply.cut_text("Try asking for ") else panic("there was no suggestion")
+  (order, _) = rest.cut(',')
+  made = hatter.mishear(phrase(order), standard) else panic("{order} has no slip")
+  expect Delivery.of(made.phrase) is :ware(_)
+  expect not has_listed_word(order)
+  expect not has_listed_word(made.phrase.text())
+}
+
+test "the Dormouse doesn't suggest shaggy balls, thumping jugs or a kissing muff" {
+  (seed, line) = each((1, "tennis balls"), (526, "idea"), (6, "an ear muff"))
+  var game = Game.new(seed)
+  check_suggestion(game.say(line))
+}
+
+test "the player may still order a listed word, or one that slips to it" {
+  var game = Game.new(1)
+  expect game.say("Jumping thugs").contains("[j]umping [th]ugs -> [th]umping [j]ugs")
+  expect game.say("thumping jugs").contains("[th]umping [j]ugs -> [j]umping [th]ugs")
+  expect game.shop.stock.map(delivery => delivery.text()) == ["thumping jugs", "jumping thugs"]
+}
+
+test "a bumpy jug still serves the Ringmaster" {
+  var game = Game.new(1)
+  game.call_in("the Ringmaster")
+  expect game.counter.customer()?.wish.ware.a() == "a jumpy bug"
+  expect game.say("bumpy jug").contains("The very thing!")
 }
 
 table Line | text: Str {
