@@ -57,6 +57,11 @@ pub fn Street.next(edit self, level: Level, shop: Shop, edit rng: Rng) -> Custom
 }
 
 fn passer_by(shop: Shop, edit rng: Rng) -> Customer? {
+  // No word that's off limits is in the wish, or in the order that the hints give for it.
+  claim if result is some(customer) {
+    ideas.is_clean(customer.wish.made.phrase) and ideas.is_clean(customer.wish.order)
+  }
+
   wish = Wish.granted_by(try ideas.any_order(shop, edit rng))
   names = ["the Bishop", "the Gryphon", "the Carpenter", "the Footman", "the Two of Spades"]
   reasons = [

@@ -89,6 +89,8 @@ fn Game.take_order(edit self, order: Phrase) -> List<Text> {
 }
 
 fn suggestion(idea: Phrase?) -> Text {
+  proved require if idea is some(order) { ideas.is_fit_to_propose(order) }
+
   order = idea else return "The Dormouse had quite run out of ideas."
   "\"Try asking for {Delivery.of(order).text()},\" murmured the Dormouse, from inside the teapot."
 }

@@ -1,4 +1,4 @@
-import ./helpers { has_listed_word, phrase }
+import ./helpers { has_listed_word, listed_words, phrase }
 
 fn Game.say(edit self, line: Str) -> Text { @respond(Command.read(line)).join(" ") }
 
@@ -54,6 +54,16 @@ test "the Dormouse doesn't suggest shaggy balls, thumping jugs or a kissing muff
   (seed, line) = each((1, "tennis balls"), (526, "idea"), (6, "an ear muff"))
   var game = Game.new(seed)
   check_suggestion(game.say(line))
+}
+
+test "an order with a listed word is got right, and gets a suggestion without one" (seed: Int) {
+  set_time_limit(120s)
+  for line in ["tennis balls", "an ear muff"] + listed_words.map(word => "purple {word}") {
+    var game = Game.new(seed)
+    reply = game.say(line)
+    expect reply.lower_ascii().contains("\"{line},\" said the hatter, and stopped.")
+    check_suggestion(reply)
+  }
 }
 
 test "the player may still order a listed word, or one that slips to it" {

@@ -10,8 +10,9 @@ pub fn ware(line: Str) -> Ware {
 }
 
 // The words that are off limits to the game's own ideas, written out apart from the code's list.
-pub const listed_words: List<Text> =
-  ["balls", "crack", "cracks", "hump", "humps", "jugs", "knob", "knobs", "muff", "muffs", "nuts"]
+pub const listed_words: List<Text> = [
+  "balls", "crack", "cracks", "hump", "humps", "jugs", "knob", "knobs", "muff", "muffs", "nuts",
+]
 
 pub fn has_listed_word(text: Str) -> Bool {
   phrases.spellings(text).any(spelling => listed_words.has(spelling))

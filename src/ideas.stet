@@ -11,12 +11,32 @@ import ./word_lists { standard }
 const qualities: List<Word> = standard.words.keys().filter(word => word.gag is not none)
 const things: List<Word> = standard.words.keys().filter(word => word.thing is not none)
 
+// The hatter knows these words and the player may use them, but the game never proposes one.
+const off_limits: List<Text> = [
+  "balls", "crack", "cracks", "hump", "humps", "jugs", "knob", "knobs", "muff", "muffs", "nuts",
+]
+
+pub spec fn is_clean(phrase: Phrase) -> Bool {
+  every word in phrase.words { not off_limits.has(word.spelling) }
+}
+
+// No word that's off limits is in the order, or in what it slips to.
+pub spec fn is_fit_to_propose(order: Phrase) -> Bool {
+  is_clean(order) and is_clean(hatter.mishear(order, standard)?.phrase else order)
+}
+
 // Returns an order of two words whose slip is a vivid thing that isn't in the shop yet. It's none
 // only once the shop has them all.
-pub fn any_order(shop: Shop, edit rng: Rng) -> Phrase? { search(qualities, things, shop, edit rng) }
+pub fn any_order(shop: Shop, edit rng: Rng) -> Phrase? {
+  claim if result is some(idea) { is_fit_to_propose(idea) }
+
+  search(qualities, things, shop, edit rng)
+}
 
 // The same, but keeping one of the last two words of an order that had no slip.
 pub fn order_like(order: Phrase, shop: Shop, edit rng: Rng) -> Phrase? {
+  claim if result is some(idea) { is_fit_to_propose(idea) }
+
   for word in reverse order.words.last_items(2) {
     if word.is_stranger() { continue }
     if word.thing is not none and search(qualities, [word], shop, edit rng) is some(found) {
@@ -32,6 +52,8 @@ pub fn order_like(order: Phrase, shop: Shop, edit rng: Rng) -> Phrase? {
 }
 
 fn search(firsts: [Word], seconds: [Word], shop: Shop, edit rng: Rng) -> Phrase? {
+  claim if result is some(idea) { is_fit_to_propose(idea) }
+
   first_start = rng.below(firsts.size)
   second_start = rng.below(seconds.size)
   for i in 0..firsts.size {
