@@ -2,6 +2,7 @@
 
 ## Open questions about the spec
 - **Can a command have manners?** Here it can't, since commands are as before. "Hint, please" orders a hint, and "hello, please" is nothing but manners.
+- **May the Hatter name a listed word as a rhyme?** Here he may, since he still knows those words and it proposes nothing. For "cuts", which he doesn't know, he says that he took it to rhyme with "nuts".
 
 ## Rules that must always hold
 1. A slip moves only opening sounds. None is added or lost, and the rest of each word stays as it was.
@@ -11,6 +12,7 @@
 5. Whatever he delivers stays in the shop.
 6. Every customer can be satisfied by ordering backward, and never by asking outright.
 7. An order gets the same answer with its manners as without them.
+8. The game never proposes one of the words that README.md lists as off limits, nor an order that slips to one.
 
 ## Other rules
 - Little words never trade. "A", "the", "of", "and" and their kind stay put, so that a pack of lies becomes a lack of pies, and a cat in a hat never becomes "at kin a hat".
@@ -27,6 +29,7 @@
 - A command is a command only when it's alone on its line, so "hello" alone gives help.
 - Any other line with nothing but manners gets "Yes, but a WHAT?", and adds nothing to the shop.
 - Every "thanks" and "thank you" at the end of a line is dropped, however many there are.
+- The Dormouse's suggestion keeps one of the player's last two words if it can, but never one that's off limits.
 - The first customer comes after three orders, and each later one an order after the last was served. Nobody wants what the shop already has.
 - A customer waits for ever. One who is sent away by `next` gives the answer, and doesn't come back.
 - The shop lasts for one visit, and nothing is saved.

@@ -40,6 +40,11 @@ With `--seed 7`, or any other number, the same lines always get the same story.
 
 He knows about 3,500 words and their plurals, in an American accent. They're in words/, along with the gags and the customers. Each file's top says how to add to it, and words/rhymes/short-vowels.txt says it for the rhymes.
 
+## Words that the game won't propose
+These are off limits to the game's own ideas: balls, crack, cracks, hump, humps, jugs, knob, knobs, muff, muffs, nuts. None is in an order that the Dormouse suggests, in what that order slips to, in a made-up customer's wish, or in the order that the hints give for it.
+
+That list is the whole rule. It can't judge a phrase, so other words may still add up to something that you'd rather not read aloud. And the Hatter still knows the listed words. What you order slips to them as it would to any others, and stays in the shop for later jokes. He may also name one as the rhyme for a word of yours that he doesn't know.
+
 ## What's proved
 These hold for any order and any vocabulary. A swap is a trade between any two words, or a hop along three in a row.
 - A slip moves only opening sounds. None is added or lost, and the rest of each word is unchanged.
@@ -47,6 +52,7 @@ These hold for any order and any vocabulary. A swap is a trade between any two w
 - He slips whenever a real swap exists, and gets the order right otherwise.
 - No other real swap, spelled as he would spell it, is deliverable where his isn't, or is as deliverable and scores higher for picturability.
 - Each order adds just what he heard to the shop, and no command takes anything out.
+- No word that's off limits is in an order that's picked for the Dormouse to suggest or for a made-up customer, or in what that order slips to. Putting it into words on the screen is only tested.
 
 ## What's only tested
 - Reading a line into words, guessing the sound of an unknown word, and printing the result.
@@ -55,6 +61,6 @@ These hold for any order and any vocabulary. A swap is a trade between any two w
 - That no other spelling of a swap would have been better. That's compared with a slow model.
 - That each customer's wish is granted by an order that's backward, and not by asking outright. That's tested for every customer in words/customers.txt, and for a sample of the made-up ones who follow.
 - The word lists, which were written by hand. Tests check the form of each pronunciation, a sample of the sounds, and that a list of rude words is absent.
-- The jokes, hints and ideas.
+- The jokes and hints, and that the Dormouse has an idea, which slips to a thing.
 
 An order of 300 words takes about a third of a second, and one of 1,000 about ten seconds.

@@ -26,7 +26,7 @@ pub spec fn is_fit_to_propose(order: Phrase) -> Bool {
 }
 
 // Returns an order of two words whose slip is a vivid thing that isn't in the shop yet. It's none
-// only once the shop has them all.
+// only once the shop has all that are fit to propose.
 pub fn any_order(shop: Shop, edit rng: Rng) -> Phrase? {
   claim if result is some(idea) { is_fit_to_propose(idea) }
 
@@ -77,4 +77,5 @@ fn is_worth_making(order: Phrase, shop: Shop) -> Bool {
     and made.phrase.words[0].gag is not none
     and order.words[0].sound.rest != order.words[1].sound.rest  // Rhymes would only change places.
     and shop.count(delivery) == 0
+    and not (order.words + made.phrase.words).any(word => off_limits.has(word.spelling))
 }
