@@ -17,6 +17,14 @@ expect_text '[b]unny [ph]one'
 yes 'cozy nook funny bone bad salad' | head -n 50 | tr '\n' ' ' | "$PROGRAM" > out
 expect_text 'At once!'
 
+# Nor do its manners. These are 100,000 words.
+{
+  yes 'hello could you please get me' | head -n 10000
+  echo 'a cozy nook'
+  yes 'thanks thank you please' | head -n 10000
+} | tr '\n' ' ' | "$PROGRAM" > out
+expect_text '"A cozy nook? At once!"'
+
 # A long visit fills the shop.
 { yes 'cozy nook' | head -n 1000; echo shop; } | "$PROGRAM" > out
 expect_text '* a nosy cook, reading your letters (ordered 1000 times)'
