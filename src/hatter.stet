@@ -1,5 +1,6 @@
 // What the hatter makes of an order. It depends on nothing but the order, so a player can plan.
 import ./phrases { Phrase, Slot }
+import ./ranking { is_better }
 import ./slips { Slip, moves_only_openings }
 import ./sounds { Sound }
 import ./vocabulary { Vocabulary, Word }
@@ -26,14 +27,6 @@ pub fn mishear(order: Phrase, vocabulary: Vocabulary) -> Slipped? {
   real_slips = slips.real_slips(order.sounds(), vocabulary.sounds)
   slip = try real_slips.max_by(slip => appeal(spell_out(slip, order, vocabulary)))
   Slipped { slip, phrase: spell_out(slip, order, vocabulary) }
-}
-
-spec fn is_better(phrase: Phrase, other: Phrase) -> Bool {
-  if phrase.is_deliverable() == other.is_deliverable() {
-    phrase.picturability() > other.picturability()
-  } else {
-    phrase.is_deliverable()
-  }
 }
 
 fn appeal(phrase: Phrase) -> (Bool, Int) { (phrase.is_deliverable(), phrase.picturability()) }

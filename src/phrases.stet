@@ -1,5 +1,6 @@
 // An order, or what a slip makes of one: how it's read and written, and whether it names a thing.
 import unicode
+import ./ranking
 import ./sounds { Sound }
 import ./vocabulary { Thing, Vocabulary, Word }
 
@@ -78,13 +79,22 @@ fn describing_points(word: Word) -> u8 {
 }
 
 fn Phrase.points(self) -> List<u8> {
+  claim result.size == @words.size
+  claim every at in 0..@words.size { result[at] == ranking.word_score(self, at) }
+
   List.filled_by(@words.size, at => @slot(at).points(@words[at]))
 }
 
-pub fn Phrase.picturability(self) -> Int { @points().sum(points => Int(points)) }
+pub fn Phrase.picturability(self) -> Int {
+  claim result == ranking.score(self)
+
+  @points().sum(points => Int(points))
+}
 
 // True of "a lack of pies", and not of "shake a tower" or "pies of".
 pub fn Phrase.is_deliverable(self) -> Bool {
+  claim result == ranking.names_a_thing(self)
+
   @has_shape_of_thing() and @points().all(points => points > 0)
 }
 

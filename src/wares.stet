@@ -1,5 +1,6 @@
 // What the hatter hands over for a phrase.
 import ./phrases { Phrase }
+import ./ranking
 import ./vocabulary { Form, Kind, Word }
 
 // A phrase that names nothing he can deliver is written on a slip of paper.
@@ -15,7 +16,7 @@ pub data Ware {
 }
 
 pub fn Delivery.of(phrase: Phrase) -> Delivery {
-  claim (result is :ware(_)) == phrase.is_deliverable()
+  claim (result is :ware(_)) == ranking.names_a_thing(phrase)
 
   if not phrase.is_deliverable() { return :note(phrase.text()) }
 
