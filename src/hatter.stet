@@ -11,7 +11,9 @@ pub data Slipped { slip: Slip, phrase: Phrase }
 pub fn mishear(order: Phrase, vocabulary: Vocabulary) -> Slipped? {
   claim (result is none) == every slip: Slip { not slip.is_real(order.sounds(), vocabulary.sounds) }
   claim if result is some(made) {
-    moves_only_openings(order.sounds(), made.phrase.sounds())
+    made.slip.is_real(order.sounds(), vocabulary.sounds)
+      and made.phrase.sounds() == made.slip.apply(order.sounds())
+      and moves_only_openings(order.sounds(), made.phrase.sounds())
       and made.phrase.sounds() != order.sounds()
       and made.phrase.gaps == order.gaps
       and every word in made.phrase.words { vocabulary.words.has(word) }
@@ -21,6 +23,15 @@ pub fn mishear(order: Phrase, vocabulary: Vocabulary) -> Slipped? {
   claim every other: Slip {
     if other.is_real(order.sounds(), vocabulary.sounds) and result is some(made) {
       not is_better(spell_out(other, order, vocabulary), made.phrase)
+    }
+  }
+
+  // Of equal slips he takes the first, so his is better than any that comes before it.
+  claim every other: Slip {
+    if other.is_real(order.sounds(), vocabulary.sounds)
+        and result is some(made)
+        and slips.comes_before(other, made.slip) {
+      is_better(made.phrase, spell_out(other, order, vocabulary))
     }
   }
 

@@ -48,6 +48,17 @@ test "he guesses at a word that he doesn't know, and the result has only words t
 // "Bad sat hug" and "had sat bug" are real too.
 test "he prefers what he can deliver" { expect heard("sad bat hug") == "sad hat bug" }
 
+test "of equal slips, he takes the leftmost trade, and a hop last" {
+  (line, taken, passed_over) = each(
+    ("mad bug rat", "bad mug rat", "mad rug bat"),
+    ("mad rat bug", "bad rat mug", "mad bat rug"),
+    ("bad rat pale", "pad rat bale", "pad bat rail"),  // The other is a hop to the right.
+    ("bad mad pale", "pad mad bale", "mad pad bale"),  // The other is a hop to the left.
+  )
+  expect appeal(phrase(taken)) == appeal(phrase(passed_over))
+  expect heard(line) == taken
+}
+
 test "he gets it right when no real swap exists" {
   expect heard(each("", "the", "hat", "purple elephant", "big bat", "cozy xylophone nook")) is none
 }

@@ -79,8 +79,25 @@ pub fn Slip.is_real(self, sounds: [Sound], known: Set<Sound>) -> Bool {
   slipped != sounds and slipped.all(sound => known.has(sound))
 }
 
-// Returns the trades from left to right, and then the hops.
+// The order that settles a tie: the trades from left to right, and then the hops.
+pub spec fn comes_before(slip: Slip, other: Slip) -> Bool {
+  match (slip, other) {
+    (:trade(a, b), :trade(c, d)) => a < c or (a == c and b < d)
+    (:trade(_, _), _) => true
+    (_, :trade(_, _)) => false
+    (:hop_right(a), :hop_left(b)) => a <= b
+    (:hop_right(a) | :hop_left(a), :hop_right(b) | :hop_left(b)) => a < b
+  }
+}
+
+pub spec fn is_in_order(slips: [Slip]) -> Bool {
+  every i in 0..slips.size {
+    every j in i + 1..slips.size { comes_before(slips[i], slips[j]) }
+  }
+}
+
 fn possible_slips(word_count: Size) -> List<Slip> {
+  claim is_in_order(result)
   claim every slip: Slip {
     if slip.fits(word_count) { result.has(slip) }
   }
@@ -91,7 +108,15 @@ fn possible_slips(word_count: Size) -> List<Slip> {
       if a < first and a < b < word_count { slips.has(:trade(a, b)) }
     }
 
-    for second in first + 1..word_count { slips.push(:trade(first, second)) }
+    invariant is_in_order(slips)
+    invariant every slip in slips { slip is :trade(a, _) and a < first }
+
+    for second in first + 1..word_count {
+      invariant is_in_order(slips)
+      invariant every slip in slips { comes_before(slip, :trade(first, second)) }
+
+      slips.push(:trade(first, second))
+    }
   }
 
   var hops = List<Slip>()
@@ -99,6 +124,9 @@ fn possible_slips(word_count: Size) -> List<Slip> {
     invariant every at: Size {
       if at + 2 < last { hops.has(:hop_right(at)) and hops.has(:hop_left(at)) }
     }
+
+    invariant is_in_order(hops)
+    invariant every hop in hops { hop is :hop_right(at) | :hop_left(at) and at + 2 < last }
 
     hops.push(:hop_right(last - 2))
     hops.push(:hop_left(last - 2))
@@ -109,6 +137,7 @@ fn possible_slips(word_count: Size) -> List<Slip> {
 
 pub fn real_slips(sounds: [Sound], known: Set<Sound>) -> List<Slip> {
   claim every slip: Slip { result.has(slip) == slip.is_real(sounds, known) }
+  claim is_in_order(result)
 
   possible_slips(sounds.size).filter(slip => slip.is_real(sounds, known))
 }

@@ -34,4 +34,20 @@ test "hops are found" {
   expect found("A-X B-Y C-Z", "B-X C-Y A-Z") == [Slip.hop_left(0)]
 }
 
+test "the trades are found from left to right, and then the hops" {
+  known = "A-X B-X C-X D-X"
+  expect found("A-X B-X C-X D-X", known) == [
+    Slip.trade(0, 1),
+    :trade(0, 2),
+    :trade(0, 3),
+    :trade(1, 2),
+    :trade(1, 3),
+    :trade(2, 3),
+    :hop_right(0),
+    :hop_left(0),
+    :hop_right(1),
+    :hop_left(1),
+  ]
+}
+
 test "fewer than two words have no slip" { expect found(each("", "K-AT"), "K-AT").is_empty() }
