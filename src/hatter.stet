@@ -1,6 +1,6 @@
 // What the hatter makes of an order. It depends on nothing but the order, so a player can plan.
 import ./phrases { Phrase, Slot }
-import ./ranking { is_better }
+import ./ranking { is_better, word_score }
 import ./slips { Slip, moves_only_openings }
 import ./sounds { Sound }
 import ./vocabulary { Vocabulary, Word }
@@ -12,7 +12,7 @@ pub fn mishear(order: Phrase, vocabulary: Vocabulary) -> Slipped? {
   claim (result is none) == every slip: Slip { not slip.is_real(order.sounds(), vocabulary.sounds) }
   claim if result is some(made) {
     made.slip.is_real(order.sounds(), vocabulary.sounds)
-      and made.phrase.sounds() == made.slip.apply(order.sounds())
+      and is_spelling(made.phrase, made.slip.apply(order.sounds()), order, vocabulary)
       and moves_only_openings(order.sounds(), made.phrase.sounds())
       and made.phrase.sounds() != order.sounds()
       and made.phrase.gaps == order.gaps
@@ -23,6 +23,15 @@ pub fn mishear(order: Phrase, vocabulary: Vocabulary) -> Slipped? {
   claim every other: Slip {
     if other.is_real(order.sounds(), vocabulary.sounds) and result is some(made) {
       not is_better(spell_out(other, order, vocabulary), made.phrase)
+    }
+  }
+
+  // Nor is any other spelling, of his slip or of another.
+  claim every other: Slip, rival: Phrase {
+    if other.is_real(order.sounds(), vocabulary.sounds)
+        and is_spelling(rival, other.apply(order.sounds()), order, vocabulary)
+        and result is some(made) {
+      not is_better(rival, made.phrase)
     }
   }
 
@@ -40,6 +49,24 @@ pub fn mishear(order: Phrase, vocabulary: Vocabulary) -> Slipped? {
   Slipped { slip, phrase: spell_out(slip, order, vocabulary) }
 }
 
+// Says that `phrase` is one way to write these sounds in his words, in place of the order's. A word
+// that he knows keeps the player's spelling if its sound is unchanged.
+pub spec fn is_spelling(
+  phrase: Phrase,
+  sounds: [Sound],
+  order: Phrase,
+  vocabulary: Vocabulary,
+) -> Bool {
+  phrase.gaps == order.gaps
+    and phrase.words.size == sounds.size
+    and every at, word in phrase.words {
+      said = order.words[at]
+      word.sound == sounds[at]
+        and vocabulary.words.has(word)
+        and (if said.sound == word.sound and vocabulary.words.has(said) { word == said })
+    }
+}
+
 fn appeal(phrase: Phrase) -> (Bool, Int) { (phrase.is_deliverable(), phrase.picturability()) }
 
 // Turns the sounds that a real slip leaves into words.
@@ -47,6 +74,12 @@ fn spell_out(slip: Slip, order: Phrase, vocabulary: Vocabulary) -> Phrase {
   require slip.fits(order.words.size)
   claim result.sounds() == slip.apply(order.sounds()) and result.gaps == order.gaps
   claim every word in result.words { vocabulary.words.has(word) }
+  claim is_spelling(result, slip.apply(order.sounds()), order, vocabulary)
+  claim every rival: Phrase {
+    if is_spelling(rival, slip.apply(order.sounds()), order, vocabulary) {
+      not is_better(rival, result)
+    }
+  }
 
   sounds = slip.apply(order.sounds())
   words = List.filled_by(sounds.size, at => {
@@ -55,7 +88,19 @@ fn spell_out(slip: Slip, order: Phrase, vocabulary: Vocabulary) -> Phrase {
     best_word(sounds[at], order.slot(at), vocabulary)
   })
 
-  Phrase { words, gaps: order.gaps }
+  spelled = Phrase { words, gaps: order.gaps }
+  prove every rival: Phrase {
+    if is_spelling(rival, sounds, order, vocabulary) { not is_better(rival, spelled) }
+  } by {
+    prove every at in 0..sounds.size {
+      order.slot(at).points(rival.words[at]) <= order.slot(at).points(spelled.words[at])
+    }
+
+    prove every at in 0..sounds.size { word_score(rival, at) <= word_score(spelled, at) }
+    ranking.word_by_word(rival, spelled)
+  }
+
+  spelled
 }
 
 // Chooses between words that sound alike, so that he hears a "bare bear" and not a "bear bare".

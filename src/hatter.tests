@@ -31,6 +31,11 @@ test "he picks the spelling that makes a thing" {
   expect heard("bouncing pear") == "pouncing bear"
 }
 
+test "a word that takes no part keeps its spelling, even if another would make a thing" {
+  expect heard("sneezy quail night") == "queasy snail night"
+  expect heard("sneezy quail bare") == "queasy snail bare"
+}
+
 test "sounds hop along three words, in either direction" {
   expect heard("rainy cozy brow") == "brainy rosy cow"
   expect heard("cool creeping sling") == "cruel sleeping king"

@@ -26,6 +26,13 @@ pub spec fn score(phrase: Phrase) -> Int {
   range_list(0, phrase.words.size).sum(at => word_score(phrase, at))
 }
 
+// A phrase can't be the better of two unless one of its words is.
+pub proof fn word_by_word(phrase: Phrase, other: Phrase) {
+  require phrase.gaps == other.gaps
+  require every at in 0..phrase.words.size { word_score(phrase, at) <= word_score(other, at) }
+  claim not is_better(phrase, other)
+}
+
 spec fn is_article(little: Str) -> Bool {
   little is "a" | "an" | "the" | "some" | "one" | "my" | "your" | "his" | "her" | "our" | "this"
     | "that"
