@@ -1,4 +1,6 @@
 // What the hatter makes of an order. It depends on nothing but the order, so a player can plan.
+part proofs/hatter
+
 import ./phrases { Phrase, Slot }
 import ./ranking { is_better, word_score }
 import ./slips { Slip, moves_only_openings }

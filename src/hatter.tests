@@ -36,6 +36,13 @@ test "a word that takes no part keeps its spelling, even if another would make a
   expect heard("sneezy quail bare") == "queasy snail bare"
 }
 
+test "two words trade from any distance, but a hop takes three in a row" {
+  between = "purple ".repeat(each(1, 40))
+  expect heard("cozy {between}nook") == "nosy {between}cook"
+  expect heard("{between}dining shopping muck") == "{between}shining mopping duck"
+  expect heard("dining {between}shopping muck") is none
+}
+
 test "sounds hop along three words, in either direction" {
   expect heard("rainy cozy brow") == "brainy rosy cow"
   expect heard("cool creeping sling") == "cruel sleeping king"
