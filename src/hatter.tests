@@ -75,32 +75,55 @@ test "he gets it right when no real swap exists" {
   expect heard(each("", "the", "hat", "purple elephant", "big bat", "cozy xylophone nook")) is none
 }
 
-// The model follows the spec's words. It tries every order of every word's opening, and every
-// spelling, and keeps those where two words trade or three in a row take part.
+// The model follows the words of SPEC.md and NOTES.md, and calls none of the code that it checks.
+// It tries every order of every word's opening, and every spelling, and takes the first of the
+// best.
+fn model_mishear(order: Phrase) -> Phrase? {
+  var best: Phrase? = none
+  for result in model_results(order) {
+    if best is none or (best is some(so_far) and model_rank(result) > model_rank(so_far)) {
+      best = result
+    }
+  }
+
+  best
+}
+
+const words_by_sound = standard.words.keys().group_by(word => word.sound)
+
 fn model_results(order: Phrase) -> List<Phrase> {
   var results = List<Phrase>()
-  for sources in arrangements(order.words.size) {
-    moved = List.filled_by(sources.size, at => at).filter(at => sources[at] != at)
-    if not (moved.size == 2 or (moved.size == 3 and moved[2] == moved[0] + 2)) { continue }
-
-    var wordings: List<List<Word>> = [[]]
+  for sources in swaps(order.words.size) {
+    var wordings: List<List<Word>> = [[]], has_changed = false
     for at, said in order.words {
-      opening = order.words[sources[at]].sound.opening
-      var choices: List<Word> = [said]
-      if opening != said.sound.opening {
-        choices = standard.words.keys()
-          .filter(word => word.sound.opening == opening and word.sound.rest == said.sound.rest)
-      }
-
+      sound = Sound { opening: order.words[sources[at]].sound.opening, rest: said.sound.rest }
+      if sound != said.sound { has_changed = true }
+      var choices: List<Word> = words_by_sound.get(sound) else []
+      if choices.has(said) { choices = [said] }
       wordings = wordings.flat_map(start => choices.map(word => start + [word]))
     }
 
-    for words in wordings {
-      if words != order.words { results.push(Phrase { words, gaps: order.gaps }) }
+    if has_changed {
+      results.append(wordings.map(words => Phrase { words, gaps: order.gaps }))
     }
   }
 
   results
+}
+
+// Returns the arrangements in which two words trade or three in a row take part, in the order that
+// settles a tie. Each says, for each word, whose opening it gets.
+fn swaps(size: Int) -> List<List<Int>> {
+  arrangements(size)
+    .filter(sources => {
+      places = moved(sources)
+      places.size == 2 or (places.size == 3 and places[2] == places[0] + 2)
+    })
+    .sorted_by(sources => (moved(sources).size, moved(sources), -sources[moved(sources)[0]]))
+}
+
+fn moved(sources: [Int]) -> List<Int> {
+  List.filled_by(sources.size, at => Int(at)).filter(at => sources[at] != at)
 }
 
 fn arrangements(size: Int) -> List<List<Int>> {
@@ -109,25 +132,74 @@ fn arrangements(size: Int) -> List<List<Int>> {
     .flat_map(shorter => List.filled_by(size, at => shorter[..at] + [size - 1] + shorter[at..]))
 }
 
+// The kinds that score 1, those that score 2, and so on.
+const kinds_by_score: List<Text> = [
+  "notion curio",
+  "noise",
+  "place stuff weather",
+  "object plant body",
+  "food garment vehicle",
+  "person",
+  "creature",
+]
+
+// Returns whether it can be delivered, and its score. It knows only the little words in `links`.
+fn model_rank(result: Phrase) -> (Bool, Int) {
+  var is_thing = result.gaps[0].join(" ") is "" | "a", total = 0
+  for at, word in result.words {
+    var naming = 0, describing = 0
+    if word.thing is some(thing) {
+      naming = 1
+        + (kinds_by_score.find_where(kinds => kinds.words().has(thing.kind.name))
+          else panic("{thing.kind} has no score"))
+      describing = if thing.form == :plural { 1 } else { naming - naming / 2 }
+    }
+
+    if word.gag is not none { describing = 5 }
+
+    is_last = at == result.words.size - 1
+    link = result.gaps[at + 1].join(" ")
+    points = match link[..] {
+      "" if not is_last => describing
+      "and" if not is_last => max(naming, describing)
+      else => naming
+    }
+
+    if points == 0 or link == "a" { is_thing = false }
+    total += points
+  }
+
+  (is_thing, total)
+}
+
+const links: List<Text> = ["", "", "", "", "", "of", "and", "a", "in a"]
+
+fn check_against_model(words: [Text], edit rng: random.Rng) {
+  var line = ""
+  for _ in 0..rng.between(2, 4) {
+    line.add(" {links[rng.below(links.size)]} {words[rng.below(words.size)]}")
+  }
+
+  expect mishear(phrase(line), standard)?.phrase == model_mishear(phrase(line))
+}
+
 const short_words: List<Text> =
   standard.words.keys().filter(word => word.spelling.size <= 4).map(word => word.spelling)
 
 test "he matches a slow model" (seed: u32) {
-  var rng = random.new(seed), line = ""
-  for _ in 0..rng.between(2, 4) {
-    line.add(rng.choice(["", "", "", "", " of", " and", " a"]) else panic("it isn't empty"))
-    line.add(" {short_words[rng.below(short_words.size)]}")
-  }
+  var rng = random.new(seed)
+  check_against_model(short_words, edit rng)
+}
 
-  results = model_results(phrase(line))
-  some(made) = mishear(phrase(line), standard) else {
-    expect results == []
-    return
-  }
+// Most swaps among these are real, so an order has rivals, ties and words that sound alike. The
+// last three are words that he doesn't know.
+const close_words: List<Text> = (
+  "bad mad pad had bat mat pat hat rat bale mail pale hail rail tail bare pear hare rare mare "
+    + "bug mug pug rug bowl mole pole hole toll boo moo two bee pea tea beet meat heat beans "
+    + "zat dair pough"
+).words().map(word => copy word)
 
-  expect results.has(made.phrase)
-  deliverable = results.filter(result => result.is_deliverable())
-  expect made.phrase.is_deliverable() == not deliverable.is_empty()
-  rivals = if deliverable.is_empty() { results } else { deliverable }
-  expect rivals.all(rival => rival.picturability() <= made.phrase.picturability())
+test "he matches it where there's most to choose between" {
+  var rng = random.new(each(0..4))
+  for _ in 0..250 { check_against_model(close_words, edit rng) }
 }
