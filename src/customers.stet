@@ -15,6 +15,11 @@ pub type Level = Int where 1 <= it <= hardest_level
 // A wish is only ever made by trying an order on the hatter, so there's always a way to grant it.
 pub type Wish { pub readonly order: Phrase, pub readonly made: Slipped, pub readonly ware: Ware }
 
+// No word that's off limits is in the wish, or in the order that the hints give for it.
+pub spec fn is_clean(wish: Wish) -> Bool {
+  ideas.is_clean(wish.made.phrase) and ideas.is_clean(wish.order)
+}
+
 fn Wish.granted_by(order: Phrase) -> Wish {
   made = hatter.mishear(order, standard) else panic("{order.text()} has no slip")
   :ware(ware) = Delivery.of(made.phrase) else panic("{made.phrase.text()} can't be delivered")
@@ -23,21 +28,23 @@ fn Wish.granted_by(order: Phrase) -> Wish {
 
 pub data Customer { level: Level, who: Text, plea: Text, wish: Wish }
 
+// They're read as the program is built, so a mistake in the list stops the build.
 const regulars: List<Customer> = word_lists.entries(customers_file).map(line => read_customer(line))
 
 fn read_customer(line: Str) -> Customer {
   [level, who, order, plea] =
     line.split('|').map(field => field.trim()) else panic("expected four fields: {line}")
-  Customer {
-    level: Level(level.to_int() else panic("expected a level: {line}")),
-    who,
-    plea,
-    wish: Wish.granted_by(Phrase.read(phrases.spellings(order), standard)),
+  wish = Wish.granted_by(Phrase.read(phrases.spellings(order), standard))
+  if ideas.has_word_off_limits(wish.order) or ideas.has_word_off_limits(wish.made.phrase) {
+    panic("this has or slips to a word that's off limits: {line}")
   }
+
+  Customer { level: Level(level.to_int() else panic("expected a level: {line}")), who, plea, wish }
 }
 
 // The regulars who haven't come in yet.
 pub type Street { waiting: List<Customer> }
+  claim every customer in @waiting { is_clean(customer.wish) }
 
 pub fn Street.new(edit rng: Rng) -> Street {
   var waiting = copy regulars
@@ -48,6 +55,8 @@ pub fn Street.new(edit rng: Rng) -> Street {
 // Returns the regular who is nearest to this level, or a passer-by once they've all been. Nobody
 // wants what the shop already has, so it's none if the shop has everything.
 pub fn Street.next(edit self, level: Level, shop: Shop, edit rng: Rng) -> Customer? {
+  claim if result is some(customer) { is_clean(customer.wish) }
+
   @waiting.retain(customer => shop.count(:ware(customer.wish.ware)) == 0)
   if @waiting.find_min_by(customer => (customer.level - level).abs()) is some(at) {
     return @waiting.remove(at)
@@ -57,10 +66,7 @@ pub fn Street.next(edit self, level: Level, shop: Shop, edit rng: Rng) -> Custom
 }
 
 fn passer_by(shop: Shop, edit rng: Rng) -> Customer? {
-  // No word that's off limits is in the wish, or in the order that the hints give for it.
-  claim if result is some(customer) {
-    ideas.is_clean(customer.wish.made.phrase) and ideas.is_clean(customer.wish.order)
-  }
+  claim if result is some(customer) { is_clean(customer.wish) }
 
   wish = Wish.granted_by(try ideas.any_order(shop, edit rng))
   names = ["the Bishop", "the Gryphon", "the Carpenter", "the Footman", "the Two of Spades"]

@@ -1,4 +1,6 @@
-import ./helpers { phrase }
+import sim
+import tasks
+import ./helpers { has_listed_word, phrase }
 
 fn check_wish(customer: Customer) {
   wish = customer.wish
@@ -9,6 +11,25 @@ fn check_wish(customer: Customer) {
 
   outright = hatter.mishear(phrase(wish.ware.a()), standard)
   expect outright is some(made) and Delivery.of(made.phrase) != :ware(wish.ware)
+
+  for text in [customer.who, customer.plea, wish.order.text(), wish.ware.a()] {
+    expect not has_listed_word(text)
+  }
+}
+
+// Says whether a line with this order could be added to customers.txt.
+fn is_accepted(order: Str) -> Bool {
+  sim.allow_panics(1)
+  _ = tasks.isolated(() => read_customer("1 | the Cook | {order} | That!").who) catch _ {
+    return false
+  }
+
+  true
+}
+
+test "a written customer can't have an order with a listed word, or one that slips to it" {
+  expect is_accepted("bumpy jug")
+  expect not is_accepted(each("jumping thugs", "thumping jugs"))
 }
 
 test "every regular gets their wish by an order that's backward, and not by asking outright" {

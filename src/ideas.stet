@@ -20,6 +20,10 @@ pub spec fn is_clean(phrase: Phrase) -> Bool {
   every word in phrase.words { not off_limits.has(word.spelling) }
 }
 
+pub fn has_word_off_limits(phrase: Phrase) -> Bool {
+  phrase.words.any(word => off_limits.has(word.spelling))
+}
+
 // No word that's off limits is in the order, or in what it slips to.
 pub spec fn is_fit_to_propose(order: Phrase) -> Bool {
   is_clean(order) and is_clean(hatter.mishear(order, standard)?.phrase else order)
@@ -77,5 +81,6 @@ fn is_worth_making(order: Phrase, shop: Shop) -> Bool {
     and made.phrase.words[0].gag is not none
     and order.words[0].sound.rest != order.words[1].sound.rest  // Rhymes would only change places.
     and shop.count(delivery) == 0
-    and not (order.words + made.phrase.words).any(word => off_limits.has(word.spelling))
+    and not has_word_off_limits(order)
+    and not has_word_off_limits(made.phrase)
 }
