@@ -28,6 +28,10 @@ pub fn Counter.customer(self) -> Customer? {
   if @state is :serving(customer) { customer } else { none }
 }
 
+pub spec fn Counter.is_waiting_for(self, delivery: Delivery) -> Bool {
+  @state is :serving(customer) and delivery is :ware(ware) and ware == customer.wish.ware
+}
+
 // `asked` is what the player's own words named, and `delivery` is what has just joined the shop.
 pub fn Counter.after_order(
   edit self,
@@ -36,6 +40,13 @@ pub fn Counter.after_order(
   shop: Shop,
   edit narrator: Narrator,
 ) -> List<Text> {
+  // The wished-for thing serves a customer, who waits until it comes.
+  claim if (old self).is_waiting_for(delivery) {
+    @served == old @served + 1 and @customer() is none
+  } else {
+    @served == old @served and (old @customer() is none or @customer() == old @customer())
+  }
+
   match @state {
     :quiet(orders_left) if orders_left > 1 => {
       @state = :quiet(orders_left - 1)
@@ -68,6 +79,8 @@ pub fn Counter.reminder(self) -> List<Text> {
 
 // Gives away more each time: which sounds move, then one word, and then the whole order.
 pub fn Counter.hint(edit self) -> Text? {
+  claim @served == old @served and @customer() == old @customer()
+
   wish = (try @customer()).wish
   @hints_given += 1
   whisper = match @hints_given {
@@ -89,6 +102,8 @@ pub fn Counter.hint(edit self) -> Text? {
 
 // Sends away whoever is waiting, and lets in the next customer.
 pub fn Counter.call_next(edit self, shop: Shop, edit narrator: Narrator) -> List<Text> {
+  claim @served == old @served
+
   var reply = List<Text>()
   if @state is :serving(customer) {
     reply.push(

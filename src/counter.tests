@@ -34,6 +34,22 @@ test "a customer waits until the right thing is delivered" {
   expect scene.order("hat", "hat").starts_with("Ding!")
 }
 
+test "something that's nearly the wish serves nobody" {
+  var scene = Scene.new()
+  _ = scene.next()
+  customer = scene.customer()
+  wish = customer.wish.ware
+  near = each(
+    wish.noun,
+    "red {wish.noun}",
+    "red {wish.name}",
+    "{wish.name} in a hat",
+    customer.wish.order.text(),
+  )
+  expect scene.order(customer.wish.order.text(), near).contains("was waiting for {wish.a()}")
+  expect scene.counter.served == 0 and scene.customer() == customer
+}
+
 test "a customer who is sent away gives the answer, and doesn't count" {
   var scene = Scene.new()
   _ = scene.next()

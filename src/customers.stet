@@ -56,6 +56,7 @@ pub fn Street.new(edit rng: Rng) -> Street {
 // wants what the shop already has, so it's none if the shop has everything.
 pub fn Street.next(edit self, level: Level, shop: Shop, edit rng: Rng) -> Customer? {
   claim if result is some(customer) { is_clean(customer.wish) }
+  claim if result is some(customer) { not shop.stock.has(:ware(customer.wish.ware)) }
 
   @waiting.retain(customer => shop.count(:ware(customer.wish.ware)) == 0)
   if @waiting.find_min_by(customer => (customer.level - level).abs()) is some(at) {
@@ -67,6 +68,7 @@ pub fn Street.next(edit self, level: Level, shop: Shop, edit rng: Rng) -> Custom
 
 fn passer_by(shop: Shop, edit rng: Rng) -> Customer? {
   claim if result is some(customer) { is_clean(customer.wish) }
+  claim if result is some(customer) { not shop.stock.has(:ware(customer.wish.ware)) }
 
   wish = Wish.granted_by(try ideas.any_order(shop, edit rng))
   names = ["the Bishop", "the Gryphon", "the Carpenter", "the Footman", "the Two of Spades"]

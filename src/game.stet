@@ -40,8 +40,30 @@ fn help() -> List<Text> {
   ]
 }
 
+// A line with nothing but manners and little words orders nothing.
+spec fn order_in(command: Command) -> Phrase? {
+  :order(spellings) = command else return none
+  order = Phrase.read(spellings, standard)
+  if order.words.size == 0 { none } else { order }
+}
+
 pub fn Game.respond(edit self, command: Command) -> List<Text> {
   claim @shop.stock.starts_with(old @shop.stock)
+
+  // An order adds what he heard to the shop, and serves a customer just if that's their wish.
+  // Nothing else does either, and only `next` sends a customer away.
+  claim if order_in(command) is some(order) {
+    delivery = Delivery.of(hatter.mishear(order, standard)?.phrase else order)
+    @shop.stock == old @shop.stock + [delivery]
+      and @counter.served
+        == old @counter.served + if (old @counter).is_waiting_for(delivery) { 1 } else { 0 }
+  } else {
+    @shop.stock == old @shop.stock and @counter.served == old @counter.served
+  }
+
+  claim if old @counter.customer() is some(customer) and command is not :next {
+    @counter.customer() == customer or @counter.served > old @counter.served
+  }
 
   match command {
     :order(spellings) => @take_order(Phrase.read(spellings, standard))

@@ -13,7 +13,11 @@ pub fn Shop.add(edit self, take delivery: Delivery) {
   @stock.push(delivery)
 }
 
-pub fn Shop.count(self, delivery: Delivery) -> Size { @stock.count(kept => kept == delivery) }
+pub fn Shop.count(self, delivery: Delivery) -> Size {
+  claim (result > 0) == @stock.has(delivery)
+
+  @stock.count(kept => kept == delivery)
+}
 
 // Returns a line for each different thing, from the oldest to the newest.
 pub fn Shop.listing(self) -> List<Text> {
