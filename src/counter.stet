@@ -18,7 +18,6 @@ pub type Counter {
   hints_given: Size = 0,  // To the customer who is waiting.
   pub readonly served: Size = 0,
 }
-  claim if @state is :serving(customer) { customers.is_clean(customer.wish) }
 
 pub fn Counter.new(edit narrator: Narrator) -> Counter {
   Counter { street: Street.new(edit narrator.rng) }

@@ -4,6 +4,7 @@ import ./hatter { Slipped }
 import ./ideas
 import ./phrases { Phrase }
 import ./shop { Shop }
+import ./slips
 import ./wares { Delivery, Ware }
 import ./word_lists { standard }
 
@@ -13,17 +14,37 @@ pub const hardest_level = 4
 pub type Level = Int where 1 <= it <= hardest_level
 
 // A wish is only ever made by trying an order on the hatter, so there's always a way to grant it.
+// This is a `where`, since the prover can't work out a claim for the wishes in `regulars`.
 pub type Wish { pub readonly order: Phrase, pub readonly made: Slipped, pub readonly ware: Ware }
+  where hatter.mishear(order, standard) == made
+    and Delivery.of(made.phrase) == :ware(ware)
+    and is_all_known(order)
+    and not ideas.has_word_off_limits(order)
+    and not ideas.has_word_off_limits(made.phrase)
 
-// No word that's off limits is in the wish, or in the order that the hints give for it.
-pub spec fn is_clean(wish: Wish) -> Bool {
-  ideas.is_clean(wish.made.phrase) and ideas.is_clean(wish.order)
-}
+// If he didn't know an order's sounds, its wish might not slip back, and asking outright would do.
+fn is_all_known(order: Phrase) -> Bool { order.words.all(word => standard.sounds.has(word.sound)) }
 
 fn Wish.granted_by(order: Phrase) -> Wish {
   made = hatter.mishear(order, standard) else panic("{order.text()} has no slip")
   :ware(ware) = Delivery.of(made.phrase) else panic("{made.phrase.text()} can't be delivered")
+  if not is_all_known(order) { panic("{order.text()} has a word that he doesn't know") }
+  if ideas.has_word_off_limits(order) or ideas.has_word_off_limits(made.phrase) {
+    panic("{order.text()} has or slips to a word that's off limits")
+  }
+
   Wish { order, made, ware }
+}
+
+// Whatever sounds like the wish slips to something else, since the sounds can always move back.
+pub proof fn outright_slips_away(wish: Wish, order: Phrase, heard: Slipped?) {
+  require hatter.mishear(order, standard) == heard
+  claim if order.sounds() == wish.ware.sounds {
+    heard is some(made) and made.phrase.sounds() != wish.ware.sounds
+  }
+
+  slips.can_be_undone(wish.made.slip, wish.order.sounds(), standard.sounds)
+  prove wish.made.slip.reversed().is_real(wish.ware.sounds, standard.sounds)
 }
 
 pub data Customer { level: Level, who: Text, plea: Text, wish: Wish }
@@ -34,17 +55,16 @@ const regulars: List<Customer> = word_lists.entries(customers_file).map(line => 
 fn read_customer(line: Str) -> Customer {
   [level, who, order, plea] =
     line.split('|').map(field => field.trim()) else panic("expected four fields: {line}")
-  wish = Wish.granted_by(Phrase.read(phrases.spellings(order), standard))
-  if ideas.has_word_off_limits(wish.order) or ideas.has_word_off_limits(wish.made.phrase) {
-    panic("this has or slips to a word that's off limits: {line}")
+  Customer {
+    level: Level(level.to_int() else panic("expected a level: {line}")),
+    who,
+    plea,
+    wish: Wish.granted_by(Phrase.read(phrases.spellings(order), standard)),
   }
-
-  Customer { level: Level(level.to_int() else panic("expected a level: {line}")), who, plea, wish }
 }
 
 // The regulars who haven't come in yet.
 pub type Street { waiting: List<Customer> }
-  claim every customer in @waiting { is_clean(customer.wish) }
 
 pub fn Street.new(edit rng: Rng) -> Street {
   var waiting = copy regulars
@@ -55,7 +75,6 @@ pub fn Street.new(edit rng: Rng) -> Street {
 // Returns the regular who is nearest to this level, or a passer-by once they've all been. Nobody
 // wants what the shop already has, so it's none if the shop has everything.
 pub fn Street.next(edit self, level: Level, shop: Shop, edit rng: Rng) -> Customer? {
-  claim if result is some(customer) { is_clean(customer.wish) }
   claim if result is some(customer) { not shop.stock.has(:ware(customer.wish.ware)) }
 
   @waiting.retain(customer => shop.count(:ware(customer.wish.ware)) == 0)
@@ -67,7 +86,6 @@ pub fn Street.next(edit self, level: Level, shop: Shop, edit rng: Rng) -> Custom
 }
 
 fn passer_by(shop: Shop, edit rng: Rng) -> Customer? {
-  claim if result is some(customer) { is_clean(customer.wish) }
   claim if result is some(customer) { not shop.stock.has(:ware(customer.wish.ware)) }
 
   wish = Wish.granted_by(try ideas.any_order(shop, edit rng))

@@ -27,6 +27,11 @@ fn is_accepted(order: Str) -> Bool {
   true
 }
 
+// Asking outright for a "bat zoo" would get one, since "zat boo" isn't a real swap of it.
+test "a written customer can't have an order with a word that he doesn't know" {
+  expect not is_accepted("zat boo")
+}
+
 test "a written customer can't have an order with a listed word, or one that slips to it" {
   expect is_accepted("bumpy jug")
   expect not is_accepted(each("jumping thugs", "thumping jugs"))

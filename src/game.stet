@@ -1,6 +1,7 @@
 // One visit to the shop. Commands come in, and paragraphs go out.
 import ./commands { Command }
 import ./counter { Counter }
+import ./customers
 import ./hatter
 import ./ideas
 import ./jokes
@@ -65,6 +66,14 @@ pub fn Game.respond(edit self, command: Command) -> List<Text> {
     @counter.customer() == customer or @counter.served > old @counter.served
   }
 
+  // The order that the hints give serves the customer. One that sounds like their wish never does.
+  claim if old @counter.customer() is some(customer) and order_in(command) is some(order) {
+    (if order == customer.wish.order { @counter.served == old @counter.served + 1 })
+      and (if order.sounds() == customer.wish.ware.sounds {
+        @counter.served == old @counter.served
+      })
+  }
+
   match command {
     :order(spellings) => @take_order(Phrase.read(spellings, standard))
     :shop => [@shop.listing().join("\n")] + @counter.reminder()
@@ -85,9 +94,18 @@ fn Game.take_order(edit self, order: Phrase) -> List<Text> {
       == old @shop.stock + [Delivery.of(hatter.mishear(order, standard)?.phrase else order)]
   }
 
+  claim if old @counter.customer() is some(customer)
+      and order.sounds() == customer.wish.ware.sounds {
+    @counter.served == old @counter.served
+  }
+
   if order.words.is_empty() { return ["\"Yes, but a WHAT?\" said the Hatter."] }
 
   slipped = hatter.mishear(order, standard)
+  proof if @counter.customer() is some(customer) {
+    customers.outright_slips_away(customer.wish, order, slipped)
+  }
+
   var reply = match slipped {
     some(made) => @narrator.tell_slip(order, made)
     none => [@narrator.tell_astonishment(order)]

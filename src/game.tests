@@ -33,6 +33,17 @@ test "a polite order serves a customer, but not by asking outright" {
   expect game.say("Can I please have a hissing cat?").contains("The very thing!")
 }
 
+test "asking outright serves nobody, however it's spelled" {
+  var game = Game.new(1)
+  game.call_in("the Old Sailor")
+  for line in ["scary whale", "the scary whale", "scary wail", "a skary whale", "scary whale of"] {
+    expect not game.say(line).contains("The very thing!")
+  }
+
+  expect game.counter.served == 0
+  expect game.say("my wary scale").contains("The very thing!")
+}
+
 test "manners alone order nothing, and hello alone gives help" {
   var game = Game.new(1)
   expect game.say(each("Thank you", "can I please have")) == "\"Yes, but a WHAT?\" said the Hatter."

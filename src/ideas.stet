@@ -21,6 +21,8 @@ pub spec fn is_clean(phrase: Phrase) -> Bool {
 }
 
 pub fn has_word_off_limits(phrase: Phrase) -> Bool {
+  claim result == not is_clean(phrase)
+
   phrase.words.any(word => off_limits.has(word.spelling))
 }
 

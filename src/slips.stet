@@ -79,6 +79,23 @@ pub fn Slip.is_real(self, sounds: [Sound], known: Set<Sound>) -> Bool {
   slipped != sounds and slipped.all(sound => known.has(sound))
 }
 
+pub spec fn Slip.reversed(self) -> Slip {
+  match self {
+    :trade(_, _) => self
+    :hop_right(first) => :hop_left(first)
+    :hop_left(first) => :hop_right(first)
+  }
+}
+
+// If a phrase of known words slips, then so does the result.
+pub proof fn can_be_undone(slip: Slip, sounds: [Sound], known: Set<Sound>) {
+  require slip.is_real(sounds, known)
+  require every sound in sounds { known.has(sound) }
+  claim slip.reversed().is_real(slip.apply(sounds), known)
+
+  prove slip.reversed().apply(slip.apply(sounds)) == sounds
+}
+
 // The order that settles a tie: the trades from left to right, and then the hops.
 pub spec fn comes_before(slip: Slip, other: Slip) -> Bool {
   match (slip, other) {

@@ -1,6 +1,7 @@
 // What the hatter hands over for a phrase.
 import ./phrases { Phrase }
 import ./ranking
+import ./sounds { Sound }
 import ./vocabulary { Form, Kind, Word }
 
 // A phrase that names nothing he can deliver is written on a slip of paper.
@@ -12,11 +13,13 @@ pub data Ware {
   noun: Text,      // "cook"
   kind: Kind,
   form: Form,
-  gag: Text,  // "reading your letters"
+  gag: Text,            // "reading your letters"
+  sounds: List<Sound>,  // Of its name, apart from the little words.
 }
 
 pub fn Delivery.of(phrase: Phrase) -> Delivery {
   claim (result is :ware(_)) == ranking.names_a_thing(phrase)
+  claim if result is :ware(ware) { ware.sounds == phrase.sounds() }
 
   if not phrase.is_deliverable() { return :note(phrase.text()) }
 
@@ -30,7 +33,15 @@ pub fn Delivery.of(phrase: Phrase) -> Delivery {
 
   name = Phrase { ..phrase, gaps: [[]] + phrase.gaps[1..] }.text()
   gag = gag_of(phrase) else idle_gag(thing.kind)
-  :ware(Ware { name, article, noun: noun.spelling, kind: thing.kind, form: thing.form, gag })
+  :ware(Ware {
+    name,
+    article,
+    noun: noun.spelling,
+    kind: thing.kind,
+    form: thing.form,
+    gag,
+    sounds: phrase.sounds(),
+  })
 }
 
 // Returns "cat" for "black and white cat in a hat".
