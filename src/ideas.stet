@@ -31,17 +31,23 @@ pub spec fn is_fit_to_propose(order: Phrase) -> Bool {
   is_clean(order) and is_clean(hatter.mishear(order, standard)?.phrase else order)
 }
 
+pub spec fn brings_new_ware(order: Phrase, shop: Shop) -> Bool {
+  made = hatter.mishear(order, standard) else return false
+  delivery = Delivery.of(made.phrase)
+  delivery is :ware(_) and not shop.stock.has(delivery)
+}
+
 // Returns an order of two words whose slip is a vivid thing that isn't in the shop yet. It's none
 // only once the shop has all that are fit to propose.
 pub fn any_order(shop: Shop, edit rng: Rng) -> Phrase? {
-  claim if result is some(idea) { is_fit_to_propose(idea) }
+  claim if result is some(idea) { is_fit_to_propose(idea) and brings_new_ware(idea, shop) }
 
   search(qualities, things, shop, edit rng)
 }
 
 // The same, but keeping one of the last two words of an order that had no slip.
 pub fn order_like(order: Phrase, shop: Shop, edit rng: Rng) -> Phrase? {
-  claim if result is some(idea) { is_fit_to_propose(idea) }
+  claim if result is some(idea) { is_fit_to_propose(idea) and brings_new_ware(idea, shop) }
 
   for word in reverse order.words.last_items(2) {
     if word.is_stranger() { continue }
@@ -58,7 +64,7 @@ pub fn order_like(order: Phrase, shop: Shop, edit rng: Rng) -> Phrase? {
 }
 
 fn search(firsts: [Word], seconds: [Word], shop: Shop, edit rng: Rng) -> Phrase? {
-  claim if result is some(idea) { is_fit_to_propose(idea) }
+  claim if result is some(idea) { is_fit_to_propose(idea) and brings_new_ware(idea, shop) }
 
   first_start = rng.below(firsts.size)
   second_start = rng.below(seconds.size)

@@ -1,4 +1,25 @@
-import ./helpers { phrase }
+import ./commands { Command }
+import ./helpers { listed_words, phrase }
+
+const readme: [u8] = embed "../README.md"
+
+// The claims use the code's own list, so they'd still hold if a word fell off it.
+test "the words that are off limits are the ones that README.md lists" {
+  expect off_limits == listed_words
+  expect readme.contains(": {listed_words.join(", ")}. ")
+}
+
+// The claims are about the order that's picked, but the player has to type it. That would go wrong
+// if one of its words were read as another, as a little word, or as manners.
+test "every word that an idea could have is read back as itself" {
+  hat = standard.hear("hat")
+  red = standard.hear("red")
+  for words in qualities.map(word => [word, hat]) + things.map(word => [red, word]) {
+    line = "{words[0].spelling} {words[1].spelling}"
+    expect Command.read(line) is :order(spellings)
+      and Phrase.read(spellings, standard).words == words
+  }
+}
 
 fn delivered(order: Phrase) -> Delivery {
   // It goes through its text, as it does when a player types it.

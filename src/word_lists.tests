@@ -1,3 +1,5 @@
+import ./helpers { phrase }
+
 const vowels = "AA AE AH AO AW AY EH ER EY IH IY OW OY UH UW"
 const consonants = "B CH D DH F G HH JH K L M N NG P R S SH T TH V W Y Z ZH"
 
@@ -29,7 +31,13 @@ test "words are known by their sound" {
 test "no slip can make a word that's unfit for a child" {
   unfit = "arse ass bastard bitch boob chink cock coon crap cunt damn dick dyke fag fuck hell hoe "
     + "hooter job piss porn prick pussy rape sex shit slave slut spook tit turd twat wank whore"
-  expect unfit.words().filter(spelling => standard.find(spelling) is not none) == []
+  ending = each("", "s", "es")
+  expect unfit.words().filter(spelling => standard.find("{spelling}{ending}") is not none) == []
+}
+
+// A slip that made a little word would be read differently when the player typed it back.
+test "every word is read as itself" {
+  expect standard.words.keys().filter(entry => phrase(entry.spelling).words != [entry]) == []
 }
 
 test "longer words rhyme from their first vowel on" {
