@@ -54,6 +54,17 @@ test "so do passers-by, and nobody wants what the shop has" {
   }
 }
 
+test "a regular who is sent away doesn't come back" {
+  var rng = random.new(each(0..3)), street = Street.new(edit rng)
+  var came = List<Text>()
+  for _ in 0..regulars.size {
+    came.push(street.next(1, Shop.new(), edit rng)?.who else "nobody")
+  }
+
+  expect came.sorted() == regulars.map(customer => customer.who).sorted()
+  expect street.next(1, Shop.new(), edit rng) is some(customer) and not came.has(customer.who)
+}
+
 test "the customer suits the level" {
   var rng = random.new(1), street = Street.new(edit rng)
   level = Level(each(1..=hardest_level))

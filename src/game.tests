@@ -53,8 +53,7 @@ test "manners alone order nothing, and hello alone gives help" {
 
 // The order that the Dormouse suggests in this reply has to slip to a thing, with no listed word.
 fn check_suggestion(reply: Str) {
-  (_, some(rest)) = reply.cut_text("Try asking for ") else panic("there was no suggestion")
-  (order, _) = rest.cut(',')
+  order = between(reply, "Try asking for ", ",")
   made = hatter.mishear(phrase(order), standard) else panic("{order} has no slip")
   expect Delivery.of(made.phrase) is :ware(_)
   expect not has_listed_word(order)
@@ -120,4 +119,58 @@ test "whatever is typed gets a reply, and each order adds one thing to the shop"
   }
 
   expect not game.say(junk).is_empty()
+}
+
+// Each row has a line, its slip as it's shown, and what the shop lists for it.
+table Order  | line: Str                   | shown: Str?                              | listed: Str {
+  trade      | "a cozy nook"               | "a [c]ozy [n]ook -> a [n]osy [c]ook"     | "a nosy cook"
+  no_opening | "an oiled box"              | "an []oiled [b]ox -> a [b]oiled []ox"    | "a boiled ox"
+  apart      | "cozy purple nook"          | "[c]ozy purple [n]ook -> [n]osy purple [c]ook" | "a nosy purple cook"
+  hop        | "warm dining shopping muck" | "warm [d]ining [sh]opping [m]uck -> warm [sh]ining [m]opping [d]uck" | "a warm shining mopping duck"
+  stranger   | "zat boo"                   | "[z]at [b]oo -> [b]at [z]oo"             | "a bat zoo"
+  note       | "take a shower"             | "[t]ake a [sh]ower -> [sh]ake a [t]ower" | "a slip that said \"shake a tower\""
+  right      | "purple elephants"          | none                                     | "purple elephants"
+}
+
+type Step = order(Order) | backward | outright | hint | next
+type Steps = List<Step> where it.size <= 24
+
+// The claims stop at the game's state. This follows a visit by what's on the screen.
+test "the story tells what happened" (seed: Int, steps: Steps) {
+  set_time_limit(120s)
+  var game = Game.new(seed), feathers = 0, listed = List<Text>()
+  for step in steps {
+    wish = game.counter.customer()?.wish
+    match (step, wish) {
+      (:order(order), _) => {
+        reply = game.say(order.line)
+        expect reply.lower_ascii().contains("astonish") == (order.shown is none)
+        expect reply.contains(order.shown else order.listed)
+        expect not reply.contains("The very thing!")
+        listed.push(order.listed)
+      }
+      (:backward, some(wanted)) => {
+        for _ in 0..2 { _ = game.say("hint") }
+        feathers += 1
+        reply = game.say(between(game.say("hint"), "just say '", "'"))
+        expect reply.contains("The very thing!") and reply.contains("(Feathers: {feathers}.")
+        listed.push(wanted.ware.a())
+      }
+      (:outright, some(wanted)) => {
+        reply = game.say(wanted.ware.a())
+        expect reply.contains("You can't just ASK") and not reply.contains("The very thing!")
+      }
+      (:hint, _) => expect game.say("hint").contains("Try asking for") == (wish is none)
+      (:next, _) => expect game.say("next").contains("Ding!")
+      else => {}
+    }
+
+    listing = game.say("shop")
+    expect listed.all(name => listing.contains("* {name}"))
+  }
+}
+
+fn between(text: Str, before: Str, after: Str) -> Text {
+  (_, some(rest)) = text.cut_text(before) else panic("no {before} in: {text}")
+  copy rest.cut_text(after).0
 }

@@ -6,6 +6,8 @@ import ./wares { Delivery, Ware }
 // `asked` is what the player's own words named. The new delivery isn't in the shop yet. There's a
 // joke whenever the shop has anything in it.
 pub fn about(new: Delivery, asked: Delivery, shop: Shop, edit narrator: Narrator) -> Text? {
+  claim (result is none) == shop.stock.is_empty()
+
   if shop.stock.is_empty() { return none }
 
   count = shop.count(new)
