@@ -170,6 +170,14 @@ test "the story tells what happened" (seed: Int, steps: Steps) {
   }
 }
 
+test "what's in the shop figures in the next order's story, whether or not that slips" {
+  var game = Game.new(each(0..3))
+  _ = game.say("funny bone")
+  line = each(Order.all).line
+  expect game.say(line).contains("bunny phone")
+  expect game.say(line).contains("That made 2.")
+}
+
 fn between(text: Str, before: Str, after: Str) -> Text {
   (_, some(rest)) = text.cut_text(before) else panic("no {before} in: {text}")
   copy rest.cut_text(after).0
