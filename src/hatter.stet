@@ -99,6 +99,8 @@ fn spell_out(slip: Slip, order: Phrase, vocabulary: Vocabulary) -> Phrase {
     }
 
     prove every at in 0..sounds.size { word_score(rival, at) <= word_score(spelled, at) }
+
+    // Each word is the best for its slot, so the whole is the best too.
     ranking.word_by_word(rival, spelled)
   }
 

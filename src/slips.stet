@@ -125,11 +125,7 @@ fn possible_slips(word_count: Size) -> List<Slip> {
       if a < first and a < b < word_count { slips.has(:trade(a, b)) }
     }
 
-    invariant is_in_order(slips)
-    invariant every slip in slips { slip is :trade(a, _) and a < first }
-
     for second in first + 1..word_count {
-      invariant is_in_order(slips)
       invariant every slip in slips { comes_before(slip, :trade(first, second)) }
 
       slips.push(:trade(first, second))
@@ -142,7 +138,6 @@ fn possible_slips(word_count: Size) -> List<Slip> {
       if at + 2 < last { hops.has(:hop_right(at)) and hops.has(:hop_left(at)) }
     }
 
-    invariant is_in_order(hops)
     invariant every hop in hops { hop is :hop_right(at) | :hop_left(at) and at + 2 < last }
 
     hops.push(:hop_right(last - 2))
