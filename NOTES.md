@@ -3,6 +3,7 @@
 ## Open questions about the spec
 - **Can a command have manners?** Here it can't, since commands are as before. "Hint, please" orders a hint, and "hello, please" is nothing but manners.
 - **May the Hatter name a listed word as a rhyme?** Here he may, since he still knows those words and it proposes nothing. For "cuts", which he doesn't know, he says that he took it to rhyme with "nuts".
+- **May he respell a word that didn't slip, to make a thing?** Here he may not, since a slip only moves sounds. "Sneezy quail bare" gets a note that says "queasy snail bare", though he could have delivered a queasy snail bear.
 
 ## Rules that must always hold
 1. A slip moves only opening sounds. None is added or lost, and the rest of each word stays as it was.
@@ -10,9 +11,9 @@
 3. If any slip names something that he can deliver, he picks such a slip, and the most picturable of them.
 4. He gets my order right when no real swap exists, and only then.
 5. Whatever he delivers stays in the shop.
-6. Every customer can be satisfied by ordering backward, and never by asking outright.
+6. Every customer can be satisfied by ordering backward, and never by asking outright, nor by anything but the thing that they wished for.
 7. An order gets the same answer with its manners as without them.
-8. The game never proposes one of the words that README.md lists as off limits, nor an order that slips to one.
+8. The game never proposes one of the words that README.md lists as off limits, nor an order that slips to one. That goes for the written customers too.
 
 ## Other rules
 - Little words never trade. "A", "the", "of", "and" and their kind stay put, so that a pack of lies becomes a lack of pies, and a cat in a hat never becomes "at kin a hat".
@@ -24,7 +25,7 @@
 - A word whose sound doesn't change keeps the player's spelling, if he knows it. Otherwise he takes the spelling that scores most where it stands, and of equal ones the first in his lists.
 - Two rhymes can trade, and then they only change places, as "fat cat" and "cat fat" do.
 - He guesses that an unknown word rhymes with the known words that end the same way, and says so. It has to come out as a known word, or else there's no slip.
-- When he gets an order right, he repeats the player's own words, whatever they are. An unknown word is taken to name a thing.
+- When he gets an order right, he repeats the player's own words, whatever they are, except that an apostrophe is dropped if that leaves a word he knows, so "cat's" becomes "cats". An unknown word is taken to name a thing.
 - A phrase is deliverable if it's a thing, with any describing words before it, or several such joined by words like "of" and "and".
 - A phrase's picturability is the sum of its words' scores. A word that names a thing scores 7 for a creature, 6 for a person, 5 for food, a garment or a vehicle, 4 for an object, a plant or a part of the body, 3 for a place, stuff or weather, 2 for a noise, and 1 for a notion or an unknown word.
 - A describing word scores 5. A thing that describes another, as in "bunny phone", scores half of its own score, rounded up, or 1 if it's plural. A word before a lone "and" or "or" may name or describe, whichever scores more. A word that makes no sense where it stands scores 0.

@@ -41,26 +41,41 @@ With `--seed 7`, or any other number, the same lines always get the same story.
 He knows about 3,500 words and their plurals, in an American accent. They're in words/, along with the gags and the customers. Each file's top says how to add to it, and words/rhymes/short-vowels.txt says it for the rhymes.
 
 ## Words that the game won't propose
-These are off limits to the game's own ideas: balls, crack, cracks, hump, humps, jugs, knob, knobs, muff, muffs, nuts. None is in an order that the Dormouse suggests, in what that order slips to, in a made-up customer's wish, or in the order that the hints give for it.
+These are off limits to the game's own ideas: balls, crack, cracks, hump, humps, jugs, knob, knobs, muff, muffs, nuts. None is in an order that the Dormouse suggests, in what that order slips to, in any customer's wish, or in the order that the hints give for it.
 
 That list is the whole rule. It can't judge a phrase, so other words may still add up to something that you'd rather not read aloud. And the Hatter still knows the listed words. What you order slips to them as it would to any others, and stays in the shop for later jokes. He may also name one as the rhyme for a word of yours that he doesn't know.
 
 ## What's proved
+The proofs start from an order that has been read into words and sounds, and end at what he hears, what the shop holds and who is served. They cover the calls that return, so they don't rule out a crash.
+
 These hold for any order and any vocabulary. A swap is a trade between any two words, or a hop along three in a row.
 - A slip moves only opening sounds. None is added or lost, and the rest of each word is unchanged.
 - Every word that a slip leaves is in his vocabulary, apart from little words such as "of", which stay where they were.
 - He slips whenever a real swap exists, and gets the order right otherwise.
-- No other real swap, spelled as he would spell it, is deliverable where his isn't, or is as deliverable and scores higher for picturability.
-- Each order adds just what he heard to the shop, and no command takes anything out.
-- No word that's off limits is in an order that's picked for the Dormouse to suggest or for a made-up customer, or in what that order slips to. Putting it into words on the screen is only tested.
+- No other real swap is deliverable where his isn't, or is as deliverable and more picturable. That goes for every spelling of it that leaves the player's other words alone.
+- What's deliverable, and how picturable, is as NOTES.md says. The proof uses its own copy of those rules, in src/ranking.stet.
+- Of equal swaps, he takes the leftmost trade, and a hop last.
+
+These hold for every command of a visit.
+- Each order adds just what he heard to the shop. No other command adds anything, and none takes anything out.
+- A customer is served when he delivers the thing that they wished for, and by nothing else. They wait until then, unless `next` sends them away.
+- The order that a wish was made from always serves its customer. Asking outright never does, nor does any order that sounds the same as the wish. This rests on the checks below.
+- No customer comes in wanting what the shop already has.
+- An order that's picked for the Dormouse to suggest or for a made-up customer slips to a thing that the shop doesn't have. No word that's off limits is in it, or in what it slips to.
+
+## What's checked as each wish is made
+A customer's order has to slip to something that he can deliver, and have only sounds that he knows. Neither the order nor the wish may have a word that's off limits. The customers in words/customers.txt are checked as the program is built, and one that fails stops the build. The made-up ones who follow are checked as they come in.
 
 ## What's only tested
-- Reading a line into words, guessing the sound of an unknown word, and printing the result.
+- Reading a line into words, and guessing the sound of an unknown word.
+- Putting anything into words on the screen: the slip, his astonishment, the jokes, the hints, the suggestions and the list of what's in the shop.
+- That typing the order which the hints give serves the customer. That's tested for every customer in words/customers.txt, and for a sample of the made-up ones.
+- That a written customer's plea names their wish, and that neither it nor their name has a word that's off limits.
 - That manners make no difference to an order. That's tested for every form, and for generated mixes of them.
-- Which phrases count as deliverable, and how picturability is scored.
-- That no other spelling of a swap would have been better. That's compared with a slow model.
-- That each customer's wish is granted by an order that's backward, and not by asking outright. That's tested for every customer in words/customers.txt, and for a sample of the made-up ones who follow.
-- The word lists, which were written by hand. Tests check the form of each pronunciation, a sample of the sounds, and that a list of rude words is absent.
-- The jokes and hints, and that the Dormouse has an idea, which slips to a thing.
+- Which of two equally good spellings he takes. His whole answer is compared with a slow model's.
+- When customers come, how hard they are, and the tea parties.
+- That the Dormouse has an idea at all, and that it keeps one of the player's words.
+- That the code's list of words that are off limits is the one above.
+- The word lists, which were written by hand. Tests check the form of each pronunciation, a sample of the sounds and kinds, and that a list of rude words and their plurals is absent.
 
 An order of 300 words takes about a third of a second, and one of 1,000 about ten seconds.
