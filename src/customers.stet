@@ -26,6 +26,8 @@ pub type Wish { pub readonly order: Phrase, pub readonly made: Slipped, pub read
 fn is_all_known(order: Phrase) -> Bool { order.words.all(word => standard.sounds.has(word.sound)) }
 
 fn Wish.granted_by(order: Phrase) -> Wish {
+  claim result.order == order
+
   made = hatter.mishear(order, standard) else panic("{order.text()} has no slip")
   :ware(ware) = Delivery.of(made.phrase) else panic("{made.phrase.text()} can't be delivered")
   if not is_all_known(order) { panic("{order.text()} has a word that he doesn't know") }

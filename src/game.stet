@@ -66,6 +66,11 @@ pub fn Game.respond(edit self, command: Command) -> List<Text> {
     @counter.customer() == customer or @counter.served > old @counter.served
   }
 
+  // Nobody comes in wanting what the shop already has.
+  claim if @counter.customer() is some(customer) and old @counter.customer() != customer {
+    not @shop.stock.has(:ware(customer.wish.ware))
+  }
+
   // The order that the hints give serves the customer. One that sounds like their wish never does.
   claim if old @counter.customer() is some(customer) and order_in(command) is some(order) {
     (if order == customer.wish.order { @counter.served == old @counter.served + 1 })
