@@ -10,3 +10,12 @@ expect_quick_answer() {
 
 yes 'Hold the rabbit while Alice was beginning to get very tired of sitting by her sister' \
   | head -n 400 | expect_quick_answer 'a story of 6,400 words'
+
+# Whatever a text is made of, it has words that he doesn't know. It mustn't matter which, or where.
+known() { yes 'cozy nook funny bone bad salad' | head -n 1500; }
+
+yes 'el sombrerero loco sirve la merienda' | head -n 1500 | expect_quick_answer 'another language'
+seq 9000 | expect_quick_answer 'a column of numbers'
+yes 'zat dunny vook' | head -n 3000 | expect_quick_answer 'words whose sounds he can guess'
+{ echo 'Alice Dinah Gryphon Tweedledum'; known; } | expect_quick_answer 'names at the start'
+{ known; echo 'Alice Dinah Gryphon Tweedledum'; } | expect_quick_answer 'names at the end'
