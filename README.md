@@ -78,4 +78,4 @@ A customer's order has to slip to something that he can deliver, and have only s
 - That the code's list of words that are off limits is the one above.
 - The word lists, which were written by hand. Tests check the form of each pronunciation, a sample of the sounds and kinds, and that a list of rude words and their plurals is absent.
 
-An order of 300 words can take a second or more, and one of 1,000 half a minute.
+A pasted story is answered at once, since it has too many words that he doesn't know to slip. An order made of words that he does know can take a second at 300 words, half a minute at 1,000, and minutes beyond that.

@@ -151,5 +151,13 @@ pub fn real_slips(sounds: [Sound], known: Set<Sound>) -> List<Slip> {
   claim every slip: Slip { result.has(slip) == slip.is_real(sounds, known) }
   claim is_in_order(result)
 
+  // A slip changes three words at most. This spares a pasted story the search through every pair.
+  unknown = List.filled_by(sounds.size, at => at).filter(at => not known.has(sounds[at]))
+  if unknown is [a, b, c, d, ..] {
+    prove a < b < c < d
+
+    return []
+  }
+
   possible_slips(sounds.size).filter(slip => slip.is_real(sounds, known))
 }
