@@ -90,6 +90,13 @@ test "a bumpy jug still serves the Ringmaster" {
   expect game.say("bumpy jug").contains("The very thing!")
 }
 
+test "an order that he gets right keeps the player's own a or an" {
+  line = each("a uniform", "an honest cook", "a 3 piece suit", "a purple rhinoceros")
+  var game = Game.new(1)
+  expect game.say(line).lower_ascii().contains("\"{line},\" said the hatter")
+  expect game.shop.stock[0].text() == line
+}
+
 table Line | text: Str {
   slips    | "cozy nook"
   backward | "nosy cook"
