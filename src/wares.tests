@@ -30,3 +30,16 @@ test "every mix of words can be handed over" {
   line = "{first} {joiner} {each("orange", "nosy", "mice", "")}"
   expect Delivery.of(phrase(line)).text().contains(first)
 }
+
+// No guess from a spelling can be trusted, so this tries every start and end that might sway one.
+test "the player's a or an stands, whatever a word that he doesn't know looks like" {
+  article = each("a", "an")
+  for start in "abcdefghijklmnopqrstuvwxyz0123456789é".chars {
+    for word in ["{start}zq", "{start}zqs", "{start}zqus"] {
+      for rest in [word, "{word} cat", "{word} in {article} {word}", "{word} {word}"] {
+        line = "{article} {rest}"
+        expect phrase(line).text() == line and ware(line).a() == line and ware(line).was() == "was"
+      }
+    }
+  }
+}
