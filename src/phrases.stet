@@ -111,7 +111,7 @@ pub fn Phrase.text_by(self, show: fn(Size, Word) -> Text) -> Text {
   var parts = List<Text>()
   for at, word in @words {
     parts.extend(@gaps[at])
-    if @gaps[at].last() is some("a" | "an") { parts[parts.size - 1] = a_or_an(word) }
+    if @has_a_or_an(at) { parts[parts.size - 1] = @a_or_an(at) }
     parts.push(show(at, word))
   }
 
@@ -120,6 +120,14 @@ pub fn Phrase.text_by(self, show: fn(Size, Word) -> Text) -> Text {
 }
 
 pub fn Phrase.text(self) -> Text { @text_by((_, word) => word.spelling) }
+
+pub fn Phrase.has_a_or_an(self, at: Size) -> Bool { @gaps[at].last() is some("a" | "an") }
+
+// Before a word that he doesn't know, the player's choice is better than his guess at its sound.
+pub fn Phrase.a_or_an(self, at: Size) -> Text {
+  if @words[at].is_stranger() and @gaps[at] is [.., said] and said is "a" | "an" { return said }
+  a_or_an(@words[at])
+}
 
 pub fn a_or_an(word: Word) -> Text {
   if word.sound.opening.is_empty() { "an" } else { "a" }

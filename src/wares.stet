@@ -25,8 +25,9 @@ pub fn Delivery.of(phrase: Phrase) -> Delivery {
 
   noun = main_noun(phrase)
   thing = noun.thing else panic("the main noun of a deliverable phrase names a thing")
-  article: Text? = match thing.form {
-    :singular => phrases.a_or_an(phrase.words[0])
+  form: Form = if noun.is_stranger() and asks_for_one(phrase) { :singular } else { thing.form }
+  article: Text? = match form {
+    :singular => phrase.a_or_an(0)
     :uncounted => "some"
     :plural => none
   }
@@ -38,10 +39,16 @@ pub fn Delivery.of(phrase: Phrase) -> Delivery {
     article,
     noun: noun.spelling,
     kind: thing.kind,
-    form: thing.form,
+    form,
     gag,
     sounds: phrase.sounds(),
   })
+}
+
+// True of "a rhinoceros", which only looks like a plural, and not of "a dozen tulips".
+fn asks_for_one(phrase: Phrase) -> Bool {
+  phrase.has_a_or_an(0)
+    and not phrase.words.any(word => word.spelling is "dozen" | "hundred" | "thousand" | "million")
 }
 
 // Returns "cat" for "black and white cat in a hat".
