@@ -57,6 +57,11 @@ test "he guesses at a word that he doesn't know, and the result has only words t
   expect heard("zunny cozy nook") is none
 }
 
+test "we'll isn't well, and a doe's isn't does" {
+  expect heard("we'll bite") is none and phrase("we'll bite").text() == "we'll bite"
+  expect heard("doe's bun") == "bows done"
+}
+
 // "Bad sat hug" and "had sat bug" are real too.
 test "he prefers what he can deliver" { expect heard("sad bat hug") == "sad hat bug" }
 
