@@ -89,3 +89,18 @@ test "openings that the spelling hides" {
 }
 
 test "a word that only looks like a plural isn't one" { expect word("does").thing is none }
+
+test "an apostrophe never lets one word pass for another that sounds different" {
+  for known in standard.words {
+    for ending in ["ll", "d", "re", "ve", "m", "t", "s"] {
+      stem = known.spelling.strip_suffix(ending) else continue
+      heard = standard.hear("{stem}'{ending}")
+      if ending == "s" and standard.find(stem)?.sound.plural() == known.sound {
+        expect heard == known
+      } else {
+        expect heard.spelling == "{stem}'{ending}" and heard.is_stranger()
+        expect ending == "s" or not standard.sounds.has(heard.sound)
+      }
+    }
+  }
+}
