@@ -25,7 +25,7 @@
 - A word whose sound doesn't change keeps the player's spelling, if he knows it. Otherwise he takes the spelling that scores most where it stands, and of equal ones the first in his lists.
 - Two rhymes can trade, and then they only change places, as "fat cat" and "cat fat" do.
 - He guesses that an unknown word rhymes with the known words that end the same way, and says so. It has to come out as a known word, or else there's no slip.
-- When he gets an order right, he repeats the player's own words, whatever they are, except that an apostrophe is dropped if that leaves a word he knows, so "cat's" becomes "cats". An unknown word is taken to name a thing.
+- When he gets an order right, he repeats the player's own words, whatever they are, except that "cat's" becomes "cats", and so for any such word that he knows and that sounds the same both ways. He doesn't know "we'll", or any other contraction. An unknown word is taken to name a thing.
 - He corrects "a" and "an" before a word that he knows, and leaves them alone before one that he doesn't. An unknown word that ends in "s" may be taken for a plural, but not in an order for "a" or "an" of it.
 - A phrase is deliverable if it's a thing, with any describing words before it, or several such joined by words like "of" and "and".
 - A phrase's picturability is the sum of its words' scores. A word that names a thing scores 7 for a creature, 6 for a person, 5 for food, a garment or a vehicle, 4 for an object, a plant or a part of the body, 3 for a place, stuff or weather, 2 for a noise, and 1 for a notion or an unknown word.

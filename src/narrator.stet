@@ -60,12 +60,10 @@ pub fn tell_strangers(order: Phrase, vocabulary: Vocabulary) -> Text? {
   strangers = Set.of(order.words.filter(word => word.is_stranger()).map(word => word.spelling))
   if strangers.is_empty() { return none }
 
-  remarks = strangers.keys()
-    .map(spelling => match vocabulary.likely_rhyme(spelling.replace("'", "")) {
-      some(rhyme) =>
-        "He didn't know \"{spelling}\", but took it to rhyme with \"{rhyme.spelling}\"."
-      none => "He didn't know \"{spelling}\", and couldn't think how it might slip."
-    })
+  remarks = strangers.keys().map(spelling => match vocabulary.likely_rhyme(spelling) {
+    some(rhyme) => "He didn't know \"{spelling}\", but took it to rhyme with \"{rhyme.spelling}\"."
+    none => "He didn't know \"{spelling}\", and couldn't think how it might slip."
+  })
 
   "({remarks.join(" ")})"
 }

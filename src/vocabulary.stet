@@ -57,11 +57,17 @@ pub fn Vocabulary.homophones(self, sound: Sound) -> List<Word> {
 
 // Returns the word that he knows by this spelling, or else a stranger, whose sound is a guess.
 pub fn Vocabulary.hear(self, spelling: Str) -> Word {
-  plain = spelling.replace("'", "")
-  if @find(plain) is some(word) { return word }
+  if @find(spelling) is some(word) { return word }
+
+  // "Cat's" sounds like "cats", but "doe's" doesn't sound like "does".
+  plain = as_said(spelling)
+  if @find(plain) is some(word)
+      and @find(spelling.trim_suffix("'s"))?.sound.plural() == word.sound {
+    return word
+  }
 
   // No known word has the rest "?".
-  rest = @likely_rhyme(plain)?.sound.rest else "?"
+  rest = @likely_rhyme(spelling)?.sound.rest else "?"
   is_plural = plain.ends_with("s") and not plain.ends_with("ss") and not plain.ends_with("us")
   Word {
     spelling,
@@ -70,10 +76,16 @@ pub fn Vocabulary.hear(self, spelling: Str) -> Word {
   }
 }
 
+// Drops the apostrophe of "cat's". Any other one stays, since "we'll" isn't said as "well" is.
+fn as_said(spelling: Str) -> Text {
+  if spelling.strip_suffix("'s") is some(owner) { "{owner}s" } else { copy spelling }
+}
+
 // Returns a known word that's spelled the same after its opening. Where such words differ in sound,
 // as "cave" and "have" do, it's one with the commonest sound.
 pub fn Vocabulary.likely_rhyme(self, spelling: Str) -> Word? {
-  (_, ending) = sounds.split_spelling(spelling)
+  plain = as_said(spelling)
+  (_, ending) = sounds.split_spelling(plain)
   lookalikes = @words.filter(word => sounds.split_spelling(word.spelling).1 == ending).keys()
   lookalikes.max_by(word => lookalikes.count(other => other.sound.rest == word.sound.rest))
 }
