@@ -4,6 +4,11 @@ expect spellings("  A well-boiled ICICLE, please!") == ["a", "well", "boiled", "
 expect spellings("'the cat’s Éclair'") == ["the", "cat's", "éclair"]
 expect spellings("?! ' \u{1b}") == []
 
+test "an accent or a vowel sign doesn't break a word in two" {
+  expect spellings("pin\u{303}ata") == ["pin\u{303}ata"]
+  expect spellings("टोपी") == ["टोपी"]
+}
+
 test "little words are kept apart from the others" {
   order = phrase("a cat in the hat of")
   expect order.words.map(word => word.spelling) == ["cat", "hat"]
