@@ -31,6 +31,7 @@
 - A phrase's picturability is the sum of its words' scores. A word that names a thing scores 7 for a creature, 6 for a person, 5 for food, a garment or a vehicle, 4 for an object, a plant or a part of the body, 3 for a place, stuff or weather, 2 for a noise, and 1 for a notion or an unknown word.
 - A describing word scores 5. A thing that describes another, as in "bunny phone", scores half of its own score, rounded up, or 1 if it's plural. A word before a lone "and" or "or" may name or describe, whichever scores more. A word that makes no sense where it stands scores 0.
 - Of equal slips, he takes the leftmost trade, and a hop last. Trades that start at the same word go by their second. Hops go from left to right too, with the one that passes sounds rightward first. The same order always gets the same slip.
+- An order is read in lower case, and any punctuation but an apostrophe counts as a space. So "t-shirt" is two words, and "&" isn't "and".
 - A command is a command only when it's alone on its line, so "hello" alone gives help.
 - Any other line with nothing but manners gets "Yes, but a WHAT?", and adds nothing to the shop.
 - Every "thanks" and "thank you" at the end of a line is dropped, however many there are.

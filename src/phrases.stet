@@ -17,9 +17,10 @@ pub data Phrase { words: List<Word>, gaps: List<List<Text>> } where gaps.size ==
 // Returns a line's words in lower case, without the punctuation around them.
 pub fn spellings(line: Str) -> List<Text> {
   var spaced = ""
-  for letter in unicode.lower(line).replace("’", "'").chars {
-    is_kept = unicode.is_letter(letter) or letter.is_digit() or letter == '\''
-    spaced.push_char(if is_kept { letter } else { ' ' })
+  lowered = unicode.lower(line).replace("’", "'")
+  for letter in unicode.graphemes(lowered) {
+    is_kept = letter == "'" or letter.chars.any(part => unicode.is_letter(part) or part.is_digit())
+    spaced.add(if is_kept { letter } else { " " })
   }
 
   spaced.words().map(word => copy word.trim_chars("'")).filter(word => not word.is_empty())
