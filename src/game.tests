@@ -44,6 +44,13 @@ test "asking outright serves nobody, however it's spelled" {
   expect game.say("my wary scale").contains("The very thing!")
 }
 
+test "the Polar Bear's second hint gives away more than his first" {
+  var game = Game.new(1)
+  game.call_in("the Polar Bear")
+  expect game.say("hint").contains("well [b]oiled []icicle")
+  expect game.say("hint").contains("'oiled'")
+}
+
 test "manners alone order nothing, and hello alone gives help" {
   var game = Game.new(1)
   expect game.say(each("Thank you", "can I please have")) == "\"Yes, but a WHAT?\" said the Hatter."
