@@ -70,4 +70,17 @@ test "hints give away more each time, and start over for each customer" {
   }
 }
 
+test "every customer's second hint has a word of the answer that their wish doesn't give away" {
+  var scene = Scene.new()
+  for _ in 0..50 {  // That's all of the regulars, and some passers-by.
+    _ = scene.next()
+    wish = scene.customer().wish
+    _ = scene.counter.hint()
+    second = scene.counter.hint() else panic("there was no hint")
+    expect wish.order.words.any(word => {
+      second.contains("'{word.spelling}'") and not wish.made.phrase.words.has(word)
+    })
+  }
+}
+
 expect List.filled_by(10, served => Int(level_after(served))) == [1, 1, 2, 2, 3, 3, 4, 4, 1, 1]
