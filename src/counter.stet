@@ -92,7 +92,11 @@ pub fn Counter.hint(edit self) -> Text? {
 
       "Say it aloud, and {how}: {marked(wish.made.phrase, wish.order)}."
     }
-    2 => "The first word to say is '{wish.order.words[0].spelling}'."
+    2 => {
+      word = wish.order.words.first_where(word => not wish.made.phrase.words.has(word))
+        else wish.order.words[0]  // Two rhymes only change places.
+      "One word to say is '{word.spelling}'."
+    }
     else => "Oh, just say '{wish.order.text()}'."
   }
 
