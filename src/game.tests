@@ -104,6 +104,11 @@ test "an order that he gets right keeps the player's own a or an" {
   expect game.shop.stock[0].text() == line
 }
 
+test "a ewe is shown to have the sound that it was given" {
+  var game = Game.new(1)
+  expect game.say("yummy goo").contains("[y]ummy [g]oo -> [g]ummy [(y)]ewe")
+}
+
 table Line | text: Str {
   slips    | "cozy nook"
   backward | "nosy cook"
