@@ -104,3 +104,12 @@ test "an apostrophe never lets one word pass for another that sounds different" 
     }
   }
 }
+
+test "a word's brackets are empty just if it has no opening" {
+  expect standard.words.keys()
+      .filter(entry => {
+        entry.bracketed().starts_with("[]") != entry.sound.opening.is_empty()
+      })
+      .map(entry => entry.spelling)
+    == []
+}
