@@ -92,9 +92,11 @@ pub fn Vocabulary.likely_rhyme(self, spelling: Str) -> Word? {
 
 pub fn Word.is_stranger(self) -> Bool { @thing?.kind == :curio }
 
-// Returns "[cr]ow" for "crow". The h of "hour" isn't an opening, since it isn't heard.
+// Returns "[cr]ow" for "crow". The h of "hour" isn't an opening, since it isn't heard, and
+// "ewe" has one that isn't written, so it's "[(y)]ewe".
 pub fn Word.bracketed(self) -> Text {
   if @sound.opening.is_empty() { return "[]{@spelling}" }
   (opening, ending) = sounds.split_spelling(@spelling)
+  if opening.is_empty() { return "[({@sound.opening.lower_ascii()})]{ending}" }
   "[{opening}]{ending}"
 }
