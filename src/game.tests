@@ -51,6 +51,15 @@ test "the Polar Bear's second hint gives away more than his first" {
   expect game.say("hint").contains("'oiled'")
 }
 
+test "the Carpenter doesn't come back once he's been sent away" {
+  var game = Game.new(1)
+  game.call_in("the Carpenter")
+  for _ in 0..20 {
+    _ = game.say("next")
+    expect game.counter.customer()?.who != "the Carpenter"
+  }
+}
+
 test "manners alone order nothing, and hello alone gives help" {
   var game = Game.new(1)
   expect game.say(each("Thank you", "can I please have")) == "\"Yes, but a WHAT?\" said the Hatter."
