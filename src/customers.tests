@@ -65,6 +65,15 @@ test "a regular who is sent away doesn't come back" {
   expect street.next(1, Shop.new(), edit rng) is some(customer) and not came.has(customer.who)
 }
 
+test "nobody comes in twice, however long the visit" {
+  var rng = random.new(each(0..3)), street = Street.new(edit rng), came = Set<Text>()
+  for _ in 0..200 {
+    who = street.next(1, Shop.new(), edit rng)?.who else panic("nobody came")
+    expect not came.has(who)
+    came.add(who)
+  }
+}
+
 test "the customer suits the level" {
   var rng = random.new(1), street = Street.new(edit rng)
   level = Level(each(1..=hardest_level))
