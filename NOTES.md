@@ -37,5 +37,5 @@
 - Every "thanks" and "thank you" at the end of a line is dropped, however many there are.
 - The Dormouse's suggestion keeps one of the player's last two words if it can, but never one that's off limits.
 - The first customer comes after three orders, and each later one an order after the last was served. Nobody wants what the shop already has.
-- A customer waits for ever. One who is sent away by `next` gives the answer, and doesn't come back.
+- A customer waits for ever. One who is sent away by `next` gives the answer, and doesn't come back. Once the written customers have all been, five made-up ones follow, and then their numbered cousins.
 - The shop lasts for one visit, and nothing is saved.

@@ -65,8 +65,10 @@ fn read_customer(line: Str) -> Customer {
   }
 }
 
-// The regulars who haven't come in yet.
-pub type Street { waiting: List<Customer> }
+pub type Street {
+  waiting: List<Customer>,  // The regulars who haven't come in yet.
+  passers_by: Size = 0,     // How many have come in.
+}
 
 pub fn Street.new(edit rng: Rng) -> Street {
   var waiting = copy regulars
@@ -84,14 +86,23 @@ pub fn Street.next(edit self, level: Level, shop: Shop, edit rng: Rng) -> Custom
     return @waiting.remove(at)
   }
 
-  passer_by(shop, edit rng)
+  customer = try passer_by(passer_by_name(@passers_by), shop, edit rng)
+  @passers_by += 1
+  customer
 }
 
-fn passer_by(shop: Shop, edit rng: Rng) -> Customer? {
+// Nobody comes in twice, so once the names run out it's their cousins who come.
+fn passer_by_name(earlier: Size) -> Text {
+  names = ["the Bishop", "the Gryphon", "the Carpenter", "the Footman", "the Two of Spades"]
+  name = names[earlier % names.size]
+  round = earlier / names.size
+  if round == 0 { name } else { "cousin number {round} of {name}" }
+}
+
+fn passer_by(who: Str, shop: Shop, edit rng: Rng) -> Customer? {
   claim if result is some(customer) { not shop.stock.has(:ware(customer.wish.ware)) }
 
   wish = Wish.granted_by(try ideas.any_order(shop, edit rng))
-  names = ["the Bishop", "the Gryphon", "the Carpenter", "the Footman", "the Two of Spades"]
   reasons = [
     "It's for a bet.",
     "It's for my aunt, who has everything else.",
@@ -101,7 +112,7 @@ fn passer_by(shop: Shop, edit rng: Rng) -> Customer? {
 
   Customer {
     level: 2,
-    who: names[rng.below(names.size)],
+    who,
     plea: "I must have {wish.ware.a()}. {reasons[rng.below(reasons.size)]}",
     wish,
   }
