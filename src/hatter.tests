@@ -62,6 +62,11 @@ test "we'll isn't well, and a doe's isn't does" {
   expect heard("doe's bun") == "bows done"
 }
 
+test "an order slips with potatoes in it, as it does with a potato" {
+  expect heard("jelly beans and a potato") == "belly jeans and a potato"
+  expect heard("jelly beans and potatoes") == "belly jeans and potatoes"
+}
+
 // "Bad sat hug" and "had sat bug" are real too.
 test "he prefers what he can deliver" { expect heard("sad bat hug") == "sad hat bug" }
 
