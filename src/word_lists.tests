@@ -113,3 +113,29 @@ test "a word's brackets are empty just if it has no opening" {
       .map(entry => entry.spelling)
     == []
 }
+
+const irregular_plurals = "calf/calves child/children dormouse/dormice elf/elves foot/feet "
+  + "goose/geese hoof/hooves knife/knives leaf/leaves loaf/loaves louse/lice man/men mouse/mice "
+  + "ox/oxen potato/potatoes quiz/quizzes scarf/scarves shelf/shelves snowman/snowmen "
+  + "thief/thieves tomato/tomatoes tooth/teeth wife/wives wolf/wolves woman/women"
+
+// He can't have the plural of "doe", since a spelling has one pronunciation.
+const without_plural = "bass carp cod deer doe fish grouse moose sheep swine trout"
+
+test "he knows the plural of everything that can be counted" {
+  missing = standard.words.keys().filter(entry => {
+    some(Thing { kind, form: :singular }) = entry.thing else return false
+    if without_plural.words().has(entry.spelling) { return false }
+    irregular =
+      irregular_plurals.words().list().filter_map(pair => pair.strip_prefix("{entry.spelling}/"))
+    plural = if irregular is [spelling] {
+      copy spelling
+    } else {
+      sounds.plural_spelling(entry.spelling)
+    }
+
+    standard.find(plural)?.thing != Thing { kind, form: :plural }
+  })
+
+  expect missing.map(entry => entry.spelling) == []
+}
