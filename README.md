@@ -38,7 +38,7 @@ Only a whole form counts, so a can of worms keeps its can. He takes any other po
 
 With `--seed 7`, or any other number, the same lines always get the same story.
 
-He knows about 3,500 words and their plurals, in an American accent. They're in words/, along with the gags and the customers. Each file's top says how to add to it, and words/rhymes/short-vowels.txt says it for the rhymes.
+He knows about 3,500 words, and the plurals of those that name things, in an American accent. They're in words/, along with the gags and the customers. Each file's top says how to add to it, and words/rhymes/short-vowels.txt says it for the rhymes.
 
 ## Words that the game won't propose
 These are off limits to the game's own ideas: balls, crack, cracks, hump, humps, jugs, knob, knobs, muff, muffs, nuts. None is in an order that the Dormouse suggests, in what that order slips to, in any customer's wish, or in the order that the hints give for it.

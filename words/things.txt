@@ -15,9 +15,9 @@ creature: tick tiger toad troll trotter turkey turtle unicorn viper vole walrus 
 creature: worm wren yak yeti zebra
 creature irregular: bass calf carp cod deer dormouse elf fish goose grouse louse moose mouse ox
 creature irregular: sheep swine trout wolf
-creature plural: cattle elves geese lice mice wolves
+creature plural: calves cattle dormice elves geese lice mice oxen wolves
 person: baby baker banker barber bard boss boy bride brother brute buddy bully cabbie caddy camper
-person: captain champ chap charmer chef chum clerk clown cook cop count cousin crier crone crook
+person: captain champ chap charmer chef chief chum clerk clown cook cop count cousin crier crone crook
 person: czar dad daddy dame daughter dean diver doctor driver drummer duchess dude duke dwarf earl
 person: farmer fellow fighter foe fool friar friend gent giant girl glutton goon granny groom grouch
 person: grump guard guest guide guy hatter heir host jack jailer jester jockey joker judge kid king
@@ -27,8 +27,8 @@ person: plumber potter preacher priest prince princess queen ranger rebel rider 
 person: sailor saint scholar scout seller shepherd shopper sister sitter skater skipper sleuth smith
 person: snob son speaker spouse sprinter spy squire stooge stranger tailor teacher teen thug tot
 person: tutor twin vandal vet vicar viking waiter weaver winner witch wizard wretch writer youth
-person irregular: chief child man snowman thief wife woman
-person plural: children men people thieves wives
+person irregular: child man snowman thief wife woman
+person plural: children men people snowmen thieves wives women
 food: apple banana bean beet berry biscuit brunch bun burger cabbage cake carrot cherry chip chive
 food: chop clove cookie core cracker crepe crumb crumble crumpet crust cupcake curry date dinner
 food: doughnut drink egg feast fig flan fritter fruit gourd grape ham jelly kipper leek lemon lime
@@ -37,7 +37,7 @@ food: peach peanut pear pickle pie pip pizza plum pod prune pudding pumpkin quic
 food: roll salad sandwich sausage scone shake snack sprout spud steak stew strawberry strudel supper
 food: sweet tart toffee treat waffle yam yolk
 food irregular: loaf potato tomato
-food plural: loaves
+food plural: loaves potatoes tomatoes
 food uncounted: ale bacon batter beef beer bran bread broth butter candy cheese chocolate chowder
 food uncounted: cider coffee corn cream cress custard dill dough fennel flour food fudge gravy gruel
 food uncounted: honey jam juice kale lard liver malt mash meat milk mince mousse mush mustard mutton
@@ -134,5 +134,6 @@ notion: stain stitch story stunt summer swarm swim tale tap task taste team term
 notion: tickle time tip trick trip troop truth twist twitch view walk war wedding week wink winter
 notion: wish word work worry year
 notion irregular: quiz
+notion plural: quizzes
 notion uncounted: bliss chess danger doom fame fun glee gloom glory greed grief heat jazz joy love
 notion uncounted: luck news peace pity power pride rage shame sleep speed trouble

@@ -26,3 +26,5 @@ AW Z ER Z: trousers; AE K T ER: tractor; EY N B OW: rainbow; AA R D AH N: garden
 AO R AH S T: forest; AY L AH N D: island; AE L AH S: palace; IH NG G ER: finger; IY D AH L: needle
 ER TH D EY: birthday; EH K CH ER: lecture; OW F AH: sofa; UH SH AH N: cushion; AE N AH T: planet
 IY N Z: jeans; AE N T S: pants; AO R T S: shorts
+AO R M AY S: dormice; OW M EH N: snowmen; IH M AH N: women; AE V Z: calves; AA K S AH N: oxen
+AH T EY T OW Z: potatoes; AH M EY T OW Z: tomatoes; IH Z IH Z: quizzes
