@@ -113,6 +113,15 @@ test "an order that he gets right keeps the player's own a or an" {
   expect game.shop.stock[0].text() == line
 }
 
+test "a thing is counted as one, whichever article it's ordered with" {
+  name = each("uniform", "rhinoceros", "honest cook", "purple elephant")
+  var game = Game.new(1)
+  _ = game.say("a {name}")
+  expect game.say("{each("an", "the", "")} {name}").contains("That made 2.")
+  listing = game.say("shop")
+  expect listing.count("* ") == 1 and listing.contains("(ordered 2 times)")
+}
+
 test "a ewe is shown to have the sound that it was given" {
   var game = Game.new(1)
   expect game.say("yummy goo").contains("[y]ummy [g]oo -> [g]ummy [(y)]ewe")
