@@ -10,7 +10,7 @@ pub fn about(new: Delivery, asked: Delivery, shop: Shop, edit narrator: Narrator
 
   if shop.stock.is_empty() { return none }
 
-  count = shop.count(new)
+  count = shop.count_by_name(new)
   if count > 0 {
     return "That made {count + 1}. \"They're very popular,\" said the Hatter."
   }

@@ -19,17 +19,19 @@ pub fn Shop.count(self, delivery: Delivery) -> Size {
   @stock.count(kept => kept == delivery)
 }
 
+pub fn Shop.count_by_name(self, delivery: Delivery) -> Size {
+  name = delivery.name()
+  @stock.count(kept => kept.name() == name)
+}
+
 // Returns a line for each different thing, from the oldest to the newest.
 pub fn Shop.listing(self) -> List<Text> {
   if @stock.is_empty() { return ["So far the shop held nothing but hats."] }
 
-  var counts = Map<Delivery, Int>()
-  for delivery in @stock { counts.increment(delivery) }
-
   var listing: List<Text> = ["Besides the hats, the shop held:"]
-  for delivery, count in counts {
-    times = if count > 1 { " (ordered {count} times)" } else { "" }
-    listing.push(match delivery {
+  for _, alike in @stock.group_by(delivery => delivery.name()) {
+    times = if alike.size > 1 { " (ordered {alike.size} times)" } else { "" }
+    listing.push(match alike[0] {
       :ware(ware) => "* {ware.a()}, {ware.gag}{times}"
       :note(text) => "* a slip that said \"{text}\"{times}"
     })

@@ -128,6 +128,14 @@ pub fn Ware.was(self) -> Text {
 
 pub fn Ware.is_alive(self) -> Bool { @kind is :creature | :person }
 
+// Leaves out a ware's article, which can depend on how it was ordered.
+pub fn Delivery.name(self) -> Text {
+  match self {
+    :ware(ware) => ware.name
+    :note(text) => text
+  }
+}
+
 pub fn Delivery.text(self) -> Text {
   match self {
     :ware(ware) => ware.a()
