@@ -88,6 +88,8 @@ test "openings that the spelling hides" {
     == ["K", "SH", "T", "L"]
 }
 
+test "an American says an herb" { expect phrase("an herb").text() == "an herb" }
+
 test "a word that only looks like a plural isn't one" { expect word("does").thing is none }
 
 test "an apostrophe never lets one word pass for another that sounds different" {
