@@ -96,7 +96,7 @@ AO R F: dwarf wharf; AO R K: cork fork pork stork; AO R M: dorm form storm swarm
 AO R N: born corn horn scorn sworn thorn torn warn worn; AO R S: coarse course force hoarse horse source
 AO R T: court fort port quart short snort sort sport wart; AO R TH: fourth north
 ER: blur burr fir fur purr sir spur stir were whir
-ER B: blurb curb herb verb; ER CH: birch church lurch perch search
+ER B: blurb curb herb= verb; ER CH: birch church lurch perch search
 ER D: bird blurred curd heard herd nerd stirred third word; ER F: surf turf
 ER K: clerk lurk perk quirk smirk work; ER L: curl earl girl hurl pearl swirl twirl whirl
 ER L D: curled world; ER M: firm germ=JH perm squirm term worm
