@@ -4,6 +4,11 @@
 - **Can a command have manners?** Here it can't, since commands are as before. "Hint, please" orders a hint, and "hello, please" is nothing but manners.
 - **May the Hatter name a listed word as a rhyme?** Here he may, since he still knows those words and it proposes nothing. For "cuts", which he doesn't know, he says that he took it to rhyme with "nuts".
 - **May he respell a word that didn't slip, to make a thing?** Here he may not, since a slip only moves sounds. "Sneezy quail bare" gets a note that says "queasy snail bare", though he could have delivered a queasy snail bear.
+- **May he respell an unknown word that didn't slip?** Here he may, since every word of a slip has to be one of his. That turns "cosy funny bone" into a cozy bunny phone, but a bad guess turns "use funny bone" into an ooze bunny phone. Otherwise neither would slip.
+- **Should more be off limits?** Here it's only the owner's list. The Dormouse can still suggest, and a made-up customer can wish for, "saggy buns", "saucy buns", "a shaggy sack" or "a bare rack".
+- **Should an order have a longest length?** Here it doesn't. One that's nearly all words that he knows takes minutes at 2,000 words, as when "cozy nook" is pasted 1,000 times.
+- **Should every known noun name a thing?** Here only those in words/things.txt do. "A doggy", "a tarp" and "a choir" get a note, although an unknown word would be delivered.
+- **Should numbers agree with their nouns?** Here they're describing words like any others. A customer may want "a two knee", and "a dozen eggs" is delivered as "dozen eggs".
 
 ## Rules that must always hold
 1. A slip moves only opening sounds. None is added or lost, and the rest of each word stays as it was.
@@ -25,17 +30,20 @@
 - A word whose sound doesn't change keeps the player's spelling, if he knows it. Otherwise he takes the spelling that scores most where it stands, and of equal ones the first in his lists.
 - Two rhymes can trade, and then they only change places, as "fat cat" and "cat fat" do.
 - He guesses that an unknown word rhymes with the known words that end the same way, and says so. It has to come out as a known word, or else there's no slip.
-- When he gets an order right, he repeats the player's own words, whatever they are, except that "cat's" becomes "cats", and so for any such word that he knows and that sounds the same both ways. He doesn't know "we'll", or any other contraction. An unknown word is taken to name a thing.
+- When he gets an order right, he repeats the player's own words, whatever they are, apart from the next three rules. An unknown word is taken to name a thing.
+- An order is read in lower case, and any punctuation but an apostrophe counts as a space. So "t-shirt" is two words, and "&" isn't "and".
+- A possessive is heard as the plural that sounds the same, so "cat's" becomes "cats". Any other word with an apostrophe in it, such as "we'll", is unknown.
 - He corrects "a" and "an" before a word that he knows, and leaves them alone before one that he doesn't. An unknown word that ends in "s" may be taken for a plural, but not in an order for "a" or "an" of it.
 - A phrase is deliverable if it's a thing, with any describing words before it, or several such joined by words like "of" and "and".
 - A phrase's picturability is the sum of its words' scores. A word that names a thing scores 7 for a creature, 6 for a person, 5 for food, a garment or a vehicle, 4 for an object, a plant or a part of the body, 3 for a place, stuff or weather, 2 for a noise, and 1 for a notion or an unknown word.
 - A describing word scores 5. A thing that describes another, as in "bunny phone", scores half of its own score, rounded up, or 1 if it's plural. A word before a lone "and" or "or" may name or describe, whichever scores more. A word that makes no sense where it stands scores 0.
 - Of equal slips, he takes the leftmost trade, and a hop last. Trades that start at the same word go by their second. Hops go from left to right too, with the one that passes sounds rightward first. The same order always gets the same slip.
-- An order is read in lower case, and any punctuation but an apostrophe counts as a space. So "t-shirt" is two words, and "&" isn't "and".
 - A command is a command only when it's alone on its line, so "hello" alone gives help.
+- Commands have other names: "look", "look around" and "inventory" for `shop`, "ideas" for `idea`, "skip" and "customer" for `next`, "hi" and "?" for `help`, and "exit", "bye" and "goodbye" for `quit`.
 - Any other line with nothing but manners gets "Yes, but a WHAT?", and adds nothing to the shop.
 - Every "thanks" and "thank you" at the end of a line is dropped, however many there are.
 - The Dormouse's suggestion keeps one of the player's last two words if it can, but never one that's off limits.
 - The first customer comes after three orders, and each later one an order after the last was served. Nobody wants what the shop already has.
+- Customers get harder after every second one that is served, and start over from the easiest after each tea party. Made-up ones always want two words.
 - A customer waits for ever. One who is sent away by `next` gives the answer, and doesn't come back. Once the written customers have all been, five made-up ones follow, and then their numbered cousins.
 - The shop lasts for one visit, and nothing is saved.

@@ -48,7 +48,7 @@ That list is the whole rule. It can't judge a phrase, so other words may still a
 ## What's proved
 The proofs start from an order that has been read into words and sounds, and end at what he hears, what the shop holds and who is served. They cover the calls that return, so they don't rule out a crash.
 
-These hold for any order and any vocabulary. A swap is a trade between any two words, or a hop along three in a row.
+These hold for any order and any vocabulary. A swap is a trade between any two words, or a hop along three in a row. It's real if it changes the order's sound, and every word then sounds like one of his, including those that took no part.
 - A slip moves only opening sounds. None is added or lost, and the rest of each word is unchanged.
 - Every word that a slip leaves is in his vocabulary, apart from little words such as "of", which stay where they were.
 - He slips whenever a real swap exists, and gets the order right otherwise.
@@ -73,9 +73,9 @@ A customer's order has to slip to something that he can deliver, and have only s
 - That a written customer's plea names their wish, and that neither it nor their name has a word that's off limits.
 - That manners make no difference to an order. That's tested for every form, and for generated mixes of them.
 - Which of two equally good spellings he takes. His whole answer is compared with a slow model's.
-- When customers come, how hard they are, and the tea parties.
+- When customers come, how hard they are, that none comes twice, and the tea parties.
 - That the Dormouse has an idea at all, and that it keeps one of the player's words.
 - That the code's list of words that are off limits is the one above.
-- The word lists, which were written by hand. Tests check the form of each pronunciation, a sample of the sounds and kinds, and that a list of rude words and their plurals is absent.
+- The word lists, which were written by hand. Tests check the form of each pronunciation, a sample of the sounds and kinds, that each thing has its plural, and that a list of rude words and their plurals is absent.
 
-A pasted story is answered at once, since it has too many words that he doesn't know to slip. An order made of words that he does know can take a second at 300 words, half a minute at 1,000, and minutes beyond that.
+An order can't slip if it has more than three words that sound like none of his, so a pasted story is answered at once. Any other can take a second at 300 words, half a minute at 1,000, and minutes beyond that.
