@@ -2,10 +2,7 @@
 
 ## Open questions about the spec
 - **Can a command have manners?** Here it can't, since commands are as before. "Hint, please" orders a hint, and "hello, please" is nothing but manners.
-- **May the Hatter name a listed word as a rhyme?** Here he may, since he still knows those words and it proposes nothing. For "cuts", which he doesn't know, he says that he took it to rhyme with "nuts".
-- **May he respell a word that didn't slip, to make a thing?** Here he may not, since a slip only moves sounds. "Sneezy quail bare" gets a note that says "queasy snail bare", though he could have delivered a queasy snail bear.
 - **May he respell an unknown word that didn't slip?** Here he may, since every word of a slip has to be one of his. That turns "cosy funny bone" into a cozy bunny phone, but a bad guess turns "use funny bone" into an ooze bunny phone. Otherwise neither would slip.
-- **Should more be off limits?** Here it's only the owner's list. The Dormouse can still suggest, and a made-up customer can wish for, "saggy buns", "saucy buns", "a shaggy sack" or "a bare rack".
 - **Should an order have a longest length?** Here it doesn't. One that's nearly all words that he knows takes minutes at 2,000 words, as when "cozy nook" is pasted 1,000 times.
 - **Should every known noun name a thing?** Here only those in words/things.txt do. "A doggy", "a tarp" and "a choir" get a note, although an unknown word would be delivered.
 - **Should numbers agree with their nouns?** Here they're describing words like any others. A customer may want "a two knee", and "a dozen eggs" is delivered as "dozen eggs".
@@ -27,7 +24,7 @@
 - Customers leave their things in the shop, and each finds a reason to.
 - An opening is every consonant before the first vowel, and moves whole. It may be empty, so "oiled box" becomes "boiled ox".
 - Each spelling has one pronunciation. "Bow" rhymes with "toe", and "tear" with "chair".
-- A word whose sound doesn't change keeps the player's spelling, if he knows it. Otherwise he takes the spelling that scores most where it stands, and of equal ones the first in his lists.
+- A word whose sound doesn't change keeps the player's spelling, if he knows it, even where another would make a thing. So "sneezy quail bare" gets a note, and not a queasy snail bear. Otherwise he takes the spelling that scores most where it stands, and of equal ones the first in his lists.
 - Two rhymes can trade, and then they only change places, as "fat cat" and "cat fat" do.
 - He guesses that an unknown word rhymes with the known words that end the same way, and says so. It has to come out as a known word, or else there's no slip.
 - When he gets an order right, he repeats the player's own words, whatever they are, apart from the next three rules. An unknown word is taken to name a thing.
