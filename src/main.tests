@@ -34,6 +34,34 @@ test "asking nicely gets a nosy cook too" with scenarios {
   })
 }
 
+test "a polite command prints just what the bare one does" with scenarios {
+  (line, bare) = each(
+    ("Hint, please", "hint"),
+    ("Can I have a hint?", "hint"),
+    ("a hint", "hint"),
+    ("Give me an idea", "idea"),
+    ("I need help", "help"),
+    ("Hi, look around please", "shop"),
+  )
+  with_game(() => {
+    story = visit("next\n{line}\nshop\n")
+    expect story == visit("next\n{bare}\nshop\n") and story.contains("nothing but hats")
+  })
+}
+
+test "a polite goodbye ends the visit" with scenarios {
+  line = each("Quit please", "bye, thanks")
+  with_game(() => { expect visit("{line}\nfunny bone\n") == visit("") })
+}
+
+test "a line that only has a command in it isn't that command" with scenarios {
+  with_game(() => {
+    expect visit("Hello, please").contains("Yes, but a WHAT?")
+    expect visit("Quit smoking, please").contains("\"Quit smoking")
+    expect visit("a hint of mint").contains("\"A hint of mint")
+  })
+}
+
 test "words that only look like manners stay in the order" with scenarios {
   with_game(() => {
     expect visit("Can of worms").contains("\"Can of worms,\" said the Hatter, and stopped.")
