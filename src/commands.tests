@@ -76,21 +76,56 @@ test "each form of manners is dropped whole, and takes nothing else with it" {
   }
 }
 
+fn with_manners(text: Str, before: [Start], after: [End], pleases: [Size]) -> Text {
+  parts = before.map(start => starts[start]) + [text] + after.map(end => copy end.text)
+  var words = parts.join(" ").words().map(word => copy word)
+  for at in pleases { words.insert(at % (words.size + 1), "PLEASE!") }
+  words.join(" ")
+}
+
 test "an order is the same with any manners as without them" (
   order: Order,
   before: List<Start>,
   after: List<End>,
   pleases: List<Size>,
 ) {
-  parts = before.map(start => starts[start]) + [order.text] + after.map(end => copy end.text)
-  var words = parts.join(" ").words().map(word => copy word)
-  for at in pleases { words.insert(at % (words.size + 1), "PLEASE!") }
-
-  line = words.join(" ")
+  line = with_manners(order.text, before, after, pleases)
   expect Command.read(line) == if line is "hello" | "hi" { :help } else { order.command() }
 }
 
-test "a command with manners isn't alone on its line, so it's an order" {
-  command = each("shop", "idea", "hint", "next", "help", "quit")
-  expect Command.read("{command}, please") == :order([command])
+// Every name of every command, apart from "hello" and "hi", which are manners themselves.
+const names: List<(Text, Command)> = [
+  ("shop", :shop),
+  ("look", :shop),
+  ("look around", :shop),
+  ("inventory", :shop),
+  ("idea", :idea),
+  ("ideas", :idea),
+  ("an idea", :idea),
+  ("hint", :hint),
+  ("a hint", :hint),
+  ("next", :next),
+  ("skip", :next),
+  ("customer", :next),
+  ("help", :help),
+  ("?", :help),
+  ("quit", :quit),
+  ("exit", :quit),
+  ("bye", :quit),
+  ("goodbye", :quit),
+]
+
+test "a command is the same with any manners as without them" (
+  before: List<Start>,
+  after: List<End>,
+  pleases: List<Size>,
+) {
+  for (name, command) in names {
+    expect Command.read(name) == command
+    expect Command.read(with_manners(name, before, after, pleases)) == command
+  }
+}
+
+test "a question mark that ends a line of manners isn't a call for help" {
+  expect Command.read(each("Please?", "Can I have?", "Hello, please?")) == :order([])
 }
