@@ -1,7 +1,7 @@
 # Notes
 
 ## Open questions about the spec
-- **Can a command have manners?** Here it can't, since commands are as before. "Hint, please" orders a hint, and "hello, please" is nothing but manners.
+- **Is "please?" a polite "?", or nothing but manners?** Here a question mark that touches a word is only punctuation. So "please?" gets "Yes, but a WHAT?", and "?, please" gives help.
 - **May he respell an unknown word that didn't slip?** Here he may, since every word of a slip has to be one of his. That turns "cosy funny bone" into a cozy bunny phone, but a bad guess turns "use funny bone" into an ooze bunny phone. Otherwise neither would slip.
 - **Should an order have a longest length?** Here it doesn't. One that's nearly all words that he knows takes minutes at 2,000 words, as when "cozy nook" is pasted 1,000 times.
 - **Should every known noun name a thing?** Here only those in words/things.txt do. "A doggy", "a tarp" and "a choir" get a note, although an unknown word would be delivered.
@@ -14,7 +14,7 @@
 4. He gets my order right when no real swap exists, and only then.
 5. Whatever he delivers stays in the shop.
 6. Every customer can be satisfied by ordering backward, and never by asking outright, nor by anything but the thing that they wished for.
-7. An order gets the same answer with its manners as without them.
+7. A line gets the same answer with its manners as without them, whether it's an order or a command.
 8. The game never proposes one of the words that README.md lists as off limits, nor an order that slips to one. That goes for the written customers too.
 
 ## Other rules
@@ -35,8 +35,8 @@
 - A phrase's picturability is the sum of its words' scores. A word that names a thing scores 7 for a creature, 6 for a person, 5 for food, a garment or a vehicle, 4 for an object, a plant or a part of the body, 3 for a place, stuff or weather, 2 for a noise, and 1 for a notion or an unknown word.
 - A describing word scores 5. A thing that describes another, as in "bunny phone", scores half of its own score, rounded up, or 1 if it's plural. A word before a lone "and" or "or" may name or describe, whichever scores more. A word that makes no sense where it stands scores 0.
 - Of equal slips, he takes the leftmost trade, and a hop last. Trades that start at the same word go by their second. Hops go from left to right too, with the one that passes sounds rightward first. The same order always gets the same slip.
-- A command is a command only when it's alone on its line, so "hello" alone gives help.
-- Commands have other names: "look", "look around" and "inventory" for `shop`, "ideas" for `idea`, "skip" and "customer" for `next`, "hi" and "?" for `help`, and "exit", "bye" and "goodbye" for `quit`.
+- A line is a command only if that's all that is left once its manners are dropped, so "a hint of mint" is an order. "Hello" or "hi" gives help only when it's alone on its line.
+- Commands have other names: "look", "look around" and "inventory" for `shop`, "ideas" and "an idea" for `idea`, "a hint" for `hint`, "skip" and "customer" for `next`, "?" for `help`, and "exit", "bye" and "goodbye" for `quit`.
 - Any other line with nothing but manners gets "Yes, but a WHAT?", and adds nothing to the shop.
 - Every "thanks" and "thank you" at the end of a line is dropped, however many there are.
 - The Dormouse's suggestion keeps one of the player's last two words if it can, but never one that's off limits.

@@ -24,7 +24,7 @@ Type one order on each line, or one of these:
 | `next` | calls in the next customer |
 | `help`, `quit` | explain the game, and end it |
 
-You may ask nicely. These are manners, and no part of an order:
+You may ask nicely, as in "Can I have a hint?". These are manners, and no part of an order or a command:
 - "please", wherever it stands
 - at the end, "thanks" or "thank you"
 - at the start, as many of these as you like, in any order:
@@ -71,7 +71,7 @@ A customer's order has to slip to something that he can deliver, and have only s
 - Putting anything into words on the screen: the slip, his astonishment, the jokes, the hints, the suggestions and the list of what's in the shop.
 - That typing the order which the hints give serves the customer. That's tested for every customer in words/customers.txt, and for a sample of the made-up ones.
 - That a written customer's plea names their wish, and that neither it nor their name has a word that's off limits.
-- That manners make no difference to an order. That's tested for every form, and for generated mixes of them.
+- That manners make no difference to an order or a command. That's tested for every form, and for generated mixes of them.
 - Which of two equally good spellings he takes. His whole answer is compared with a slow model's.
 - When customers come, how hard they are, that none comes twice, and the tea parties.
 - That the Dormouse has an idea at all, and that it keeps one of the player's words.

@@ -25,16 +25,24 @@ fn forms(parts: [Str]) -> List<List<Text>> {
 
 pub fn Command.read(line: Str) -> Command {
   spellings = phrases.spellings(line)
-  match spellings.join(" ")[..] {
+  if spellings is ["hello" | "hi"] { return :help }
+
+  meant = without_manners(spellings)
+  match meant.join(" ")[..] {
     "shop" | "look" | "look around" | "inventory" => :shop
-    "idea" | "ideas" => :idea
+    "idea" | "ideas" | "an idea" => :idea
     "next" | "skip" | "customer" => :next
-    "hint" => :hint
-    "help" | "hello" | "hi" => :help
-    "" if line.contains("?") => :help
+    "hint" | "a hint" => :hint
+    "help" => :help
+    "" if has_lone_question_mark(line) => :help
     "quit" | "exit" | "bye" | "goodbye" => :quit
-    else => :order(without_manners(spellings))
+    else => :order(meant)
   }
+}
+
+// True of "?, please", and not of "please?", where the mark is only punctuation.
+fn has_lone_question_mark(line: Str) -> Bool {
+  line.words().any(word => word.contains("?") and phrases.spellings(word).is_empty())
 }
 
 // Drops the words of "please may I have a hat" that aren't part of the order.
