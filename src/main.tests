@@ -77,6 +77,15 @@ test "he's astonished to get an order right" with scenarios {
   })
 }
 
+test "he gets an order right sooner than change a word that took no part" with scenarios {
+  line = each("use funny bone", "cosy funny bone", "a tour of a cozy nook")
+  with_game(() => {
+    story = visit(line).lower_ascii()
+    expect story.contains("\"{line},\" said the hatter, and stopped.")
+      and story.contains("astonish")
+  })
+}
+
 test "a slip that names no thing is pinned up" with scenarios {
   with_game(() => {
     expect visit("take a shower\n").contains("wrote \"shake a tower\" on a slip")
