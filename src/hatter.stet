@@ -21,6 +21,13 @@ pub fn mishear(order: Phrase, vocabulary: Vocabulary) -> Slipped? {
       and every word in made.phrase.words { vocabulary.words.has(word) }
   }
 
+  // A word that keeps its opening is still the player's own, however he guessed at its sound.
+  claim if result is some(made) {
+    every at, said in order.words {
+      if made.phrase.words[at].sound.opening == said.sound.opening { made.phrase.words[at] == said }
+    }
+  }
+
   // No other slip is deliverable where his isn't, or is as deliverable and more picturable.
   claim every other: Slip {
     if other.is_real(order.sounds(), vocabulary.sounds) and result is some(made) {

@@ -1,5 +1,6 @@
 import random
 import ./helpers { phrase }
+import ./narrator
 import ./word_lists { standard }
 
 fn heard(line: Str) -> Text? { mishear(phrase(line), standard)?.phrase.text() }
@@ -212,4 +213,22 @@ const close_words: List<Text> = (
 test "he matches it where there's most to choose between" {
   var rng = random.new(each(0..4))
   for _ in 0..250 { check_against_model(close_words, edit rng) }
+}
+
+// The claims start from the words that he heard. This starts from the letters that were typed.
+test "a word whose opening stays put comes out as it was typed" {
+  var rng = random.new(each(0..4))
+  others: List<Text> = [
+    "use", "tour", "cosy", "kat", "Bear", "cat's", "doe's", "we'll", "the", "of",
+  ]
+  for _ in 0..250 {
+    var typed = List.filled_by(3, _ => close_words[rng.below(close_words.size)])
+    typed.insert(rng.below(4), others[rng.below(others.size)])
+    order = phrase(typed.join(" "))
+    made = mishear(order, standard) else continue
+    for at, shown in narrator.marked(made.phrase, order).words().list() {
+      said = typed[at].lower_ascii()
+      expect shown.starts_with("[") or shown == said or shown == said.replace("'s", "s")
+    }
+  }
 }
