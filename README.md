@@ -40,6 +40,8 @@ With `--seed 7`, or any other number, the same lines always get the same story.
 
 He knows about 3,500 words, and the plurals of those that name things, in an American accent. They're in words/, along with the gags and the customers. Each file's top says how to add to it, and words/rhymes/short-vowels.txt says it for the rhymes.
 
+He guesses at the sound of any other word, and can't tell a good guess from a bad one. So a swap is real only if it gives a different opening to every word that he doesn't know. "Cosy nook" slips, but "cosy funny bone" doesn't, although "cozy funny bone" does.
+
 ## Words that the game won't propose
 These are off limits to the game's own ideas: balls, crack, cracks, hump, humps, jugs, knob, knobs, muff, muffs, nuts. None is in an order that the Dormouse suggests, in what that order slips to, in any customer's wish, or in the order that the hints give for it.
 
@@ -48,8 +50,9 @@ That list is the whole rule. It can't judge a phrase, so other words may still a
 ## What's proved
 The proofs start from an order that has been read into words and sounds, and end at what he hears, what the shop holds and who is served. They cover the calls that return, so they don't rule out a crash.
 
-These hold for any order and any vocabulary. A swap is a trade between any two words, or a hop along three in a row. It's real if it changes the order's sound, and every word then sounds like one of his, including those that took no part.
+These hold for any order and any vocabulary. A swap is a trade between any two words, or a hop along three in a row. It's real if it changes the order's sound, gives a different opening to every word that he doesn't know, and leaves every word sounding like one of his.
 - A slip moves only opening sounds. None is added or lost, and the rest of each word is unchanged.
+- A word whose opening doesn't change is the same word that he read.
 - Every word that a slip leaves is in his vocabulary, apart from little words such as "of", which stay where they were.
 - He slips whenever a real swap exists, and gets the order right otherwise.
 - No other real swap is deliverable where his isn't, or is as deliverable and more picturable. That goes for every spelling of it that leaves the player's other words alone.
@@ -67,7 +70,7 @@ These hold for every command of a visit.
 A customer's order has to slip to something that he can deliver, and have only sounds that he knows. Neither the order nor the wish may have a word that's off limits. The customers in words/customers.txt are checked as the program is built, and one that fails stops the build. The made-up ones who follow are checked as they come in.
 
 ## What's only tested
-- Reading a line into words, and guessing the sound of an unknown word.
+- Reading a line into words, and guessing the sound of an unknown word. So it's only tested that a word which keeps its opening is spelled as you typed it.
 - Putting anything into words on the screen: the slip, his astonishment, the jokes, the hints, the suggestions and the list of what's in the shop.
 - That typing the order which the hints give serves the customer. That's tested for every customer in words/customers.txt, and for a sample of the made-up ones.
 - That a written customer's plea names their wish, and that neither it nor their name has a word that's off limits.

@@ -38,15 +38,18 @@ fn Wish.granted_by(order: Phrase) -> Wish {
   Wish { order, made, ware }
 }
 
-// Whatever sounds like the wish slips to something else, since the sounds can always move back.
-pub proof fn outright_slips_away(wish: Wish, order: Phrase, heard: Slipped?) {
+// The wish's own words slip to something else, since the sounds can always move back. An order that
+// only sounds like them may be got right, but then he hands over the player's words.
+pub proof fn outright_misses(wish: Wish, order: Phrase, heard: Slipped?) {
   require hatter.mishear(order, standard) == heard
-  claim if order.sounds() == wish.ware.sounds {
-    heard is some(made) and made.phrase.sounds() != wish.ware.sounds
+  claim if order.sounds() == wish.made.phrase.sounds() {
+    (heard?.phrase else order).words != wish.ware.words
   }
 
   slips.can_be_undone(wish.made.slip, wish.order.sounds(), standard.sounds)
-  prove wish.made.slip.reversed().is_real(wish.ware.sounds, standard.sounds)
+  prove if order.words == wish.ware.words {
+    hatter.is_real(wish.made.slip.reversed(), order, standard)
+  }
 }
 
 pub data Customer { level: Level, who: Text, plea: Text, wish: Wish }

@@ -74,7 +74,7 @@ pub fn Game.respond(edit self, command: Command) -> List<Text> {
   // The order that the hints give serves the customer. One that sounds like their wish never does.
   claim if old @counter.customer() is some(customer) and order_in(command) is some(order) {
     (if order == customer.wish.order { @counter.served == old @counter.served + 1 })
-      and (if order.sounds() == customer.wish.ware.sounds {
+      and (if order.sounds() == customer.wish.made.phrase.sounds() {
         @counter.served == old @counter.served
       })
   }
@@ -100,7 +100,7 @@ fn Game.take_order(edit self, order: Phrase) -> List<Text> {
   }
 
   claim if old @counter.customer() is some(customer)
-      and order.sounds() == customer.wish.ware.sounds {
+      and order.sounds() == customer.wish.made.phrase.sounds() {
     @counter.served == old @counter.served
   }
 
@@ -108,7 +108,7 @@ fn Game.take_order(edit self, order: Phrase) -> List<Text> {
 
   slipped = hatter.mishear(order, standard)
   proof if @counter.customer() is some(customer) {
-    customers.outright_slips_away(customer.wish, order, slipped)
+    customers.outright_misses(customer.wish, order, slipped)
   }
 
   var reply = match slipped {

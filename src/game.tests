@@ -44,6 +44,13 @@ test "asking outright serves nobody, however it's spelled" {
   expect game.say("my wary scale").contains("The very thing!")
 }
 
+test "nor does it if a misspelling keeps the order from slipping" {
+  var game = Game.new(1)
+  game.call_in("the Polar Bear")
+  reply = game.say("wel boiled icicle")
+  expect reply.contains("said the Hatter, and stopped.") and not reply.contains("The very thing!")
+}
+
 test "the Polar Bear's second hint gives away more than his first" {
   var game = Game.new(1)
   game.call_in("the Polar Bear")

@@ -11,9 +11,9 @@ pub data Slipped { slip: Slip, phrase: Phrase }
 
 // Returns the slip that he makes, or none if he has to get the order right.
 pub fn mishear(order: Phrase, vocabulary: Vocabulary) -> Slipped? {
-  claim (result is none) == every slip: Slip { not slip.is_real(order.sounds(), vocabulary.sounds) }
+  claim (result is none) == every slip: Slip { not is_real(slip, order, vocabulary) }
   claim if result is some(made) {
-    made.slip.is_real(order.sounds(), vocabulary.sounds)
+    is_real(made.slip, order, vocabulary)
       and is_spelling(made.phrase, made.slip.apply(order.sounds()), order, vocabulary)
       and moves_only_openings(order.sounds(), made.phrase.sounds())
       and made.phrase.sounds() != order.sounds()
@@ -30,14 +30,14 @@ pub fn mishear(order: Phrase, vocabulary: Vocabulary) -> Slipped? {
 
   // No other slip is deliverable where his isn't, or is as deliverable and more picturable.
   claim every other: Slip {
-    if other.is_real(order.sounds(), vocabulary.sounds) and result is some(made) {
+    if is_real(other, order, vocabulary) and result is some(made) {
       not is_better(spell_out(other, order, vocabulary), made.phrase)
     }
   }
 
   // Nor is any other spelling, of his slip or of another.
   claim every other: Slip, rival: Phrase {
-    if other.is_real(order.sounds(), vocabulary.sounds)
+    if is_real(other, order, vocabulary)
         and is_spelling(rival, other.apply(order.sounds()), order, vocabulary)
         and result is some(made) {
       not is_better(rival, made.phrase)
@@ -46,16 +46,35 @@ pub fn mishear(order: Phrase, vocabulary: Vocabulary) -> Slipped? {
 
   // Of equal slips he takes the first, so his is better than any that comes before it.
   claim every other: Slip {
-    if other.is_real(order.sounds(), vocabulary.sounds)
+    if is_real(other, order, vocabulary)
         and result is some(made)
         and slips.comes_before(other, made.slip) {
       is_better(made.phrase, spell_out(other, order, vocabulary))
     }
   }
 
-  real_slips = slips.real_slips(order.sounds(), vocabulary.sounds)
-  slip = try real_slips.max_by(slip => appeal(spell_out(slip, order, vocabulary)))
+  slip =
+    try real_slips(order, vocabulary).max_by(slip => appeal(spell_out(slip, order, vocabulary)))
   Slipped { slip, phrase: spell_out(slip, order, vocabulary) }
+}
+
+// A real slip has to give a different opening to every word that he doesn't know. Such a word comes
+// out as one of his, so if it kept its opening, it would change without having slipped.
+pub spec fn is_real(slip: Slip, order: Phrase, vocabulary: Vocabulary) -> Bool {
+  slip.sounds_real(order.sounds(), vocabulary.sounds) and every at, said in order.words {
+    vocabulary.words.has(said) or slip.apply(order.sounds())[at].opening != said.sound.opening
+  }
+}
+
+fn real_slips(order: Phrase, vocabulary: Vocabulary) -> List<Slip> {
+  claim every slip: Slip { result.has(slip) == is_real(slip, order, vocabulary) }
+  claim slips.is_in_order(result)
+
+  sounds = order.sounds()
+  unknown =
+    List.filled_by(sounds.size, at => at).filter(at => not vocabulary.words.has(order.words[at]))
+  slips.real_sounding_slips(sounds, vocabulary.sounds)
+    .filter(slip => unknown.all(at => slip.sound_at(sounds, at).opening != sounds[at].opening))
 }
 
 // Says that `phrase` is one way to write these sounds in his words, in place of the order's. A word

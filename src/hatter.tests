@@ -54,8 +54,15 @@ test "he guesses at a word that he doesn't know, and the result has only words t
   expect heard("a cosy nook") == "a nosy cook"
   expect heard("zat boo") == "bat zoo"
   expect heard("dunny bay") == "bunny day"
-  expect heard("cosy funny bone") == "cozy bunny phone"
   expect heard("zunny cozy nook") is none
+}
+
+test "a word that he doesn't know has to get a different opening" {
+  expect heard("cozy funny bone") == "cozy bunny phone"
+  expect heard("cosy funny bone") is none
+
+  // "Sad hat bug" would be better, but "sadd" takes no part in it.
+  expect heard("sadd bat hug") == "had sat bug"
 }
 
 test "we'll isn't well, and a doe's isn't does" {
@@ -111,6 +118,7 @@ fn model_results(order: Phrase) -> List<Phrase> {
       if sound != said.sound { has_changed = true }
       var choices: List<Word> = words_by_sound.get(sound) else []
       if choices.has(said) { choices = [said] }
+      if said.is_stranger() and sound.opening == said.sound.opening { choices = [] }
       wordings = wordings.flat_map(start => choices.map(word => start + [word]))
     }
 
@@ -203,11 +211,11 @@ test "he matches a slow model" (seed: u32) {
 }
 
 // Most swaps among these are real, so an order has rivals, ties and words that sound alike. The
-// last three are words that he doesn't know.
+// last five are words that he doesn't know.
 const close_words: List<Text> = (
   "bad mad pad had bat mat pat hat rat bale mail pale hail rail tail bare pear hare rare mare "
     + "bug mug pug rug bowl mole pole hole toll boo moo two bee pea tea beet meat heat beans "
-    + "zat dair pough"
+    + "zat dair pough poal bair"
 ).words().map(word => copy word)
 
 test "he matches it where there's most to choose between" {

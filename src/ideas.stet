@@ -72,7 +72,7 @@ fn search(firsts: [Word], seconds: [Word], shop: Shop, edit rng: Rng) -> Phrase?
     first = firsts[(first_start + i) % firsts.size]
     for j in 0..seconds.size {
       second = seconds[(second_start + j) % seconds.size]
-      if not Slip.trade(0, 1).is_real([first.sound, second.sound], standard.sounds) { continue }
+      if not Slip.trade(0, 1).sounds_real([first.sound, second.sound], standard.sounds) { continue }
       order = Phrase { words: [first, second], gaps: [[], [], []] }
       if is_worth_making(order, shop) { return order }
     }

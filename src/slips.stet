@@ -25,7 +25,7 @@ fn Slip.source(self, at: Size) -> Int {
   }
 }
 
-fn Slip.sound_at(self, sounds: [Sound], at: Size) -> Sound {
+pub fn Slip.sound_at(self, sounds: [Sound], at: Size) -> Sound {
   require @fits(sounds.size), at < sounds.size
 
   Sound { opening: sounds[@source(at)].opening, rest: sounds[at].rest }
@@ -59,8 +59,9 @@ pub fn Slip.apply(self, sounds: [Sound]) -> List<Sound> {
   List.filled_by(sounds.size, at => Sound { opening: openings[at], rest: sounds[at].rest })
 }
 
-// A slip is real if it changes the phrase, and leaves only known words.
-pub fn Slip.is_real(self, sounds: [Sound], known: Set<Sound>) -> Bool {
+// A slip sounds real if it changes the phrase, and leaves only known sounds. `hatter.is_real` asks
+// for that and more.
+pub fn Slip.sounds_real(self, sounds: [Sound], known: Set<Sound>) -> Bool {
   claim result
     == (@fits(sounds.size)
       and @apply(sounds) != sounds
@@ -89,9 +90,9 @@ pub spec fn Slip.reversed(self) -> Slip {
 
 // If a phrase of known words slips, then so does the result.
 pub proof fn can_be_undone(slip: Slip, sounds: [Sound], known: Set<Sound>) {
-  require slip.is_real(sounds, known)
+  require slip.sounds_real(sounds, known)
   require every sound in sounds { known.has(sound) }
-  claim slip.reversed().is_real(slip.apply(sounds), known)
+  claim slip.reversed().sounds_real(slip.apply(sounds), known)
 
   prove slip.reversed().apply(slip.apply(sounds)) == sounds
 }
@@ -147,8 +148,8 @@ fn possible_slips(word_count: Size) -> List<Slip> {
   slips + hops
 }
 
-pub fn real_slips(sounds: [Sound], known: Set<Sound>) -> List<Slip> {
-  claim every slip: Slip { result.has(slip) == slip.is_real(sounds, known) }
+pub fn real_sounding_slips(sounds: [Sound], known: Set<Sound>) -> List<Slip> {
+  claim every slip: Slip { result.has(slip) == slip.sounds_real(sounds, known) }
   claim is_in_order(result)
 
   // A slip changes three words at most. This spares a pasted story the search through every pair.
@@ -159,5 +160,5 @@ pub fn real_slips(sounds: [Sound], known: Set<Sound>) -> List<Slip> {
     return []
   }
 
-  possible_slips(sounds.size).filter(slip => slip.is_real(sounds, known))
+  possible_slips(sounds.size).filter(slip => slip.sounds_real(sounds, known))
 }

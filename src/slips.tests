@@ -6,7 +6,9 @@ fn said(text: Str) -> List<Sound> {
   })
 }
 
-fn found(order: Str, known: Str) -> List<Slip> { real_slips(said(order), Set.of(said(known))) }
+fn found(order: Str, known: Str) -> List<Slip> {
+  real_sounding_slips(said(order), Set.of(said(known)))
+}
 
 test "a trade swaps two openings, and leaves the words between them alone" {
   expect Slip.trade(0, 2).apply(said("K-OZY R-ED N-OOK")) == said("N-OZY R-ED K-OOK")

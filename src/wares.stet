@@ -1,7 +1,6 @@
 // What the hatter hands over for a phrase.
 import ./phrases { Phrase }
 import ./ranking
-import ./sounds { Sound }
 import ./vocabulary { Form, Kind, Word }
 
 // A phrase that names nothing he can deliver is written on a slip of paper.
@@ -13,13 +12,13 @@ pub data Ware {
   noun: Text,      // "cook"
   kind: Kind,
   form: Form,
-  gag: Text,            // "reading your letters"
-  sounds: List<Sound>,  // Of its name, apart from the little words.
+  gag: Text,          // "reading your letters"
+  words: List<Word>,  // Of its name, apart from the little words.
 }
 
 pub fn Delivery.of(phrase: Phrase) -> Delivery {
   claim (result is :ware(_)) == ranking.names_a_thing(phrase)
-  claim if result is :ware(ware) { ware.sounds == phrase.sounds() }
+  claim if result is :ware(ware) { ware.words == phrase.words }
 
   if not phrase.is_deliverable() { return :note(phrase.text()) }
 
@@ -41,7 +40,7 @@ pub fn Delivery.of(phrase: Phrase) -> Delivery {
     kind: thing.kind,
     form,
     gag,
-    sounds: phrase.sounds(),
+    words: phrase.words,
   })
 }
 
