@@ -89,6 +89,18 @@ test "the Dormouse doesn't suggest shaggy balls, thumping jugs or a kissing muff
   check_suggestion(game.say(line))
 }
 
+test "the Dormouse doesn't suggest an eight lie, or a blue tomb" {
+  var game = Game.new(each(6, 270))
+  reply = game.say("idea")
+  expect not reply.contains("an eight lie") and not reply.contains("a blue tomb")
+}
+
+test "the player may still order a two knee" {
+  var game = Game.new(1)
+  expect game.say("a new tea").contains("a [n]ew [t]ea -> a [tw]o [kn]ee")
+  expect game.shop.stock[0].text() == "a two knee"
+}
+
 test "an order with a listed word is got right, and gets a suggestion without one" (seed: Int) {
   set_time_limit(120s)
   for line in ["tennis balls", "an ear muff"] + listed_words.map(word => "purple {word}") {
