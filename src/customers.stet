@@ -21,6 +21,8 @@ pub type Wish { pub readonly order: Phrase, pub readonly made: Slipped, pub read
     and is_all_known(order)
     and not ideas.has_word_off_limits(order)
     and not ideas.has_word_off_limits(made.phrase)
+    and ideas.numbers_agree(order)
+    and ideas.numbers_agree(made.phrase)
 
 // If he didn't know an order's sounds, its wish might not slip back, and asking outright would do.
 fn is_all_known(order: Phrase) -> Bool { order.words.all(word => standard.sounds.has(word.sound)) }

@@ -37,6 +37,11 @@ test "a written customer can't have an order with a listed word, or one that sli
   expect not is_accepted(each("jumping thugs", "thumping jugs"))
 }
 
+test "nor one that has a number before anything but a plural, or that slips to one" {
+  expect is_accepted(each("late eggs", "eight legs"))
+  for order in ["eight lie", "blue tomb", "fine knoll"] { expect not is_accepted(order) }
+}
+
 test "every regular gets their wish by an order that's backward, and not by asking outright" {
   customer = regulars[each(0..regulars.size)]
   check_wish(customer)

@@ -16,6 +16,11 @@ const off_limits: List<Text> = [
   "balls", "crack", "cracks", "hump", "humps", "jugs", "knob", "knobs", "muff", "muffs", "nuts",
 ]
 
+// The game proposes these only before a plural.
+const numbers: List<Text> = [
+  "two", "three", "four", "five", "six", "seven", "eight", "nine", "ten", "dozen", "many",
+]
+
 pub spec fn is_clean(phrase: Phrase) -> Bool {
   every word in phrase.words { not off_limits.has(word.spelling) }
 }
@@ -26,9 +31,21 @@ pub fn has_word_off_limits(phrase: Phrase) -> Bool {
   phrase.words.any(word => off_limits.has(word.spelling))
 }
 
-// No word that's off limits is in the order, or in what it slips to.
+// True of "eight legs", and not of "an eight lie".
+pub fn numbers_agree(phrase: Phrase) -> Bool {
+  for at, word in phrase.words {
+    is_before_plural =
+      phrase.slot(at) == :describing and phrase.words[at + 1].thing?.form == :plural
+    if numbers.has(word.spelling) and not is_before_plural { return false }
+  }
+
+  true
+}
+
+// The order and what it slips to have no word that's off limits, and no number that's out of place.
 pub spec fn is_fit_to_propose(order: Phrase) -> Bool {
-  is_clean(order) and is_clean(hatter.mishear(order, standard)?.phrase else order)
+  heard = hatter.mishear(order, standard)?.phrase else order
+  is_clean(order) and is_clean(heard) and numbers_agree(order) and numbers_agree(heard)
 }
 
 pub spec fn brings_new_ware(order: Phrase, shop: Shop) -> Bool {

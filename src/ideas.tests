@@ -42,3 +42,27 @@ test "a lead keeps one of the player's words" {
   expect order_like(phrase("cozy elephant"), Shop.new(), edit rng)?.words[0].spelling == "cozy"
   expect order_like(phrase("purple elephant"), Shop.new(), edit rng) is none
 }
+
+// They're written out apart from the code's list.
+const number_words = "two three four five six seven eight nine ten dozen many"
+
+test "a number agrees with a plural that comes straight after it, and with nothing else" {
+  for number in number_words.words() {
+    for line in ["{number} eggs", "{number} mice", "a box of {number} cats", "red {number} cats"] {
+      expect numbers_agree(phrase(line))
+    }
+
+    for rest in ["egg", "mud", "sheep", "red", "red cats", "of cats", "cats and {number} dog", ""] {
+      expect not numbers_agree(phrase("{number} {rest}"))
+    }
+  }
+
+  expect numbers_agree(phrase("double chin"))
+}
+
+test "late eggs are worth ordering, and a fine knoll isn't" {
+  expect is_worth_making(phrase(each("late eggs", "eight legs")), Shop.new())
+  for line in ["eight lie", "blue tomb", "fine knoll"] {
+    expect not is_worth_making(phrase(line), Shop.new())
+  }
+}
