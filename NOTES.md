@@ -4,7 +4,7 @@
 - **Is "please?" a polite "?", or nothing but manners?** Here a question mark that touches a word is only punctuation. So "please?" gets "Yes, but a WHAT?", and "?, please" gives help.
 - **Should an order have a longest length?** Here it doesn't. One that's nearly all words that he knows takes minutes at 2,000 words, as when "cozy nook" is pasted 1,000 times.
 - **Should every known noun name a thing?** Here only those in words/things.txt do. "A doggy", "a tarp" and "a choir" get a note, although an unknown word would be delivered.
-- **Should numbers agree with their nouns?** Here they're describing words like any others. A customer may want "a two knee", and "a dozen eggs" is delivered as "dozen eggs".
+- **Should numbers agree with their nouns?** Here "a dozen eggs" is delivered as "dozen eggs".
 
 ## Rules that must always hold
 1. A slip moves only opening sounds. None is added or lost, and the rest of each word stays as it was.
@@ -16,6 +16,7 @@
 7. A line gets the same answer with its manners as without them, whether it's an order or a command.
 8. The game never proposes one of the words that README.md lists as off limits, nor an order that slips to one. That goes for the written customers too.
 9. A word whose opening doesn't change comes out of a slip just as I typed it, apart from capitals, a possessive's apostrophe, and "a" or "an".
+10. The game never proposes a number before anything but a plural, nor an order that slips to one. That goes for the written customers too.
 
 ## Other rules
 - Little words never trade. "A", "the", "of", "and" and their kind stay put, so that a pack of lies becomes a lack of pies, and a cat in a hat never becomes "at kin a hat".

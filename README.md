@@ -47,6 +47,8 @@ These are off limits to the game's own ideas: balls, crack, cracks, hump, humps,
 
 That list is the whole rule. It can't judge a phrase, so other words may still add up to something that you'd rather not read aloud. And the Hatter still knows the listed words. What you order slips to them as it would to any others, and stays in the shop for later jokes. He may also name one as the rhyme for a word of yours that he doesn't know.
 
+The game's own ideas also keep their numbers in order. In those same places, "two" to "ten", "dozen" and "many" stand only just before a plural. So the Dormouse may suggest "late eggs", for eight legs, but never "a blue tomb", for a two bloom. Your own orders may do as they like.
+
 ## What's proved
 The proofs start from an order that has been read into words and sounds, and end at what he hears, what the shop holds and who is served. They cover the calls that return, so they don't rule out a crash.
 
@@ -64,10 +66,10 @@ These hold for every command of a visit.
 - A customer is served when he delivers the thing that they wished for, and by nothing else. They wait until then, unless `next` sends them away.
 - The order that a wish was made from always serves its customer. Asking outright never does, nor does any order that sounds the same as the wish. This rests on the checks below.
 - No customer comes in wanting what the shop already has.
-- An order that's picked for the Dormouse to suggest or for a made-up customer slips to a thing that the shop doesn't have. No word that's off limits is in it, or in what it slips to.
+- An order that's picked for the Dormouse to suggest or for a made-up customer slips to a thing that the shop doesn't have. No word that's off limits is in it, or in what it slips to, and neither has a number before anything but a plural.
 
 ## What's checked as each wish is made
-A customer's order has to slip to something that he can deliver, and have only sounds that he knows. Neither the order nor the wish may have a word that's off limits. The customers in words/customers.txt are checked as the program is built, and one that fails stops the build. The made-up ones who follow are checked as they come in.
+A customer's order has to slip to something that he can deliver, and have only sounds that he knows. Neither the order nor the wish may have a word that's off limits, or a number before anything but a plural. The customers in words/customers.txt are checked as the program is built, and one that fails stops the build. The made-up ones who follow are checked as they come in.
 
 ## What's only tested
 - Reading a line into words, and guessing the sound of an unknown word. So it's only tested that a word which keeps its opening is spelled as you typed it.
@@ -78,7 +80,7 @@ A customer's order has to slip to something that he can deliver, and have only s
 - Which of two equally good spellings he takes. His whole answer is compared with a slow model's.
 - When customers come, how hard they are, that none comes twice, and the tea parties.
 - That the Dormouse has an idea at all, and that it keeps one of the player's words.
-- That the code's list of words that are off limits is the one above.
+- That the code's lists of numbers and of words that are off limits are the ones above, and that a number before a plural is let through.
 - The word lists, which were written by hand. Tests check the form of each pronunciation, a sample of the sounds and kinds, that each thing has its plural, and that a list of rude words and their plurals is absent.
 
 An order can't slip if it has more than three words that sound like none of his, so a pasted story is answered at once. Any other can take a second at 300 words, half a minute at 1,000, and minutes beyond that.

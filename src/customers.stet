@@ -37,6 +37,10 @@ fn Wish.granted_by(order: Phrase) -> Wish {
     panic("{order.text()} has or slips to a word that's off limits")
   }
 
+  if not (ideas.numbers_agree(order) and ideas.numbers_agree(made.phrase)) {
+    panic("{order.text()} has or slips to a number that isn't before a plural")
+  }
+
   Wish { order, made, ware }
 }
 

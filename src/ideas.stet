@@ -33,6 +33,14 @@ pub fn has_word_off_limits(phrase: Phrase) -> Bool {
 
 // True of "eight legs", and not of "an eight lie".
 pub fn numbers_agree(phrase: Phrase) -> Bool {
+  claim if result {
+    every at, word in phrase.words {
+      if numbers.has(word.spelling) {
+        phrase.words.get(at + 1)?.thing?.form == :plural and phrase.gaps[at + 1].size == 0
+      }
+    }
+  }
+
   for at, word in phrase.words {
     is_before_plural =
       phrase.slot(at) == :describing and phrase.words[at + 1].thing?.form == :plural
@@ -108,4 +116,6 @@ fn is_worth_making(order: Phrase, shop: Shop) -> Bool {
     and shop.count(delivery) == 0
     and not has_word_off_limits(order)
     and not has_word_off_limits(made.phrase)
+    and numbers_agree(order)
+    and numbers_agree(made.phrase)
 }
