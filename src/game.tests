@@ -141,6 +141,18 @@ test "a thing is counted as one, whichever article it's ordered with" {
   expect listing.count("* ") == 1 and listing.contains("(ordered 2 times)")
 }
 
+test "a dozen eggs keep their a" {
+  var game = Game.new(1)
+  reply = game.say("a dozen eggs")
+  expect reply.contains("eggs were") and reply.contains("numbered in chalk")
+  _ = game.say("a hundred cats")
+  _ = game.say("two cats")
+  listing = game.say("shop")
+  for name in ["a dozen eggs", "a hundred cats", "two cats"] {
+    expect listing.contains("* {name},")
+  }
+}
+
 test "a ewe is shown to have the sound that it was given" {
   var game = Game.new(1)
   expect game.say("yummy goo").contains("[y]ummy [g]oo -> [g]ummy [(y)]ewe")
