@@ -1,4 +1,5 @@
 import ./helpers { phrase, ware }
+import ./word_lists { standard }
 
 test "a ware takes the article that suits its main noun" {
   expect ware("my nosy cook").a() == "a nosy cook"
@@ -8,6 +9,21 @@ test "a ware takes the article that suits its main noun" {
   expect ware("lack of pies").a() == "a lack of pies"
   expect ware("xylophone").a() == "a xylophone"
   expect ware(each("tulips", "a dozen tulips")).was() == "were"
+}
+
+test "any plural is handed over as it was counted" {
+  count = each("a dozen", "a hundred", "a thousand", "a million", "a hundred thousand", "two dozen")
+  plurals = standard.words.keys().filter(word => word.thing?.form == :plural)
+  for things in plurals.map(word => word.spelling) + ["tulips", "red eggs", "cats in a hat"] {
+    counted = ware("{count} {things}")
+    expect counted.a() == "{count} {things}" and counted.was() == "were"
+  }
+}
+
+test "no other plural gets an a" {
+  expect ware("{each("", "the", "one")} dozen eggs").a() == "dozen eggs"
+  expect ware("a two cats").a() == "two cats"
+  expect ware("cats and a dozen eggs").a() == "cats and a dozen eggs"
 }
 
 test "the main noun comes before any joiner" {
