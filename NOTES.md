@@ -4,7 +4,6 @@
 - **Is "please?" a polite "?", or nothing but manners?** Here a question mark that touches a word is only punctuation. So "please?" gets "Yes, but a WHAT?", and "?, please" gives help.
 - **Should an order have a longest length?** Here it doesn't. One that's nearly all words that he knows takes minutes at 2,000 words, as when "cozy nook" is pasted 1,000 times.
 - **Should every known noun name a thing?** Here only those in words/things.txt do. "A doggy", "a tarp" and "a choir" get a note, although an unknown word would be delivered.
-- **Should numbers agree with their nouns?** Here "a dozen eggs" is delivered as "dozen eggs".
 
 ## Rules that must always hold
 1. A slip moves only opening sounds. None is added or lost, and the rest of each word stays as it was.
@@ -32,6 +31,7 @@
 - An order is read in lower case, and any punctuation but an apostrophe counts as a space. So "t-shirt" is two words, and "&" isn't "and".
 - A possessive is heard as the plural that sounds the same, so "cat's" becomes "cats". Any other word with an apostrophe in it, such as "we'll", is unknown.
 - He corrects "a" and "an" before a word that he knows, and leaves them alone before one that he doesn't. An unknown word that ends in "s" may be taken for a plural, but not in an order for "a" or "an" of it.
+- A plural is handed over with no article, unless the order starts with "a dozen", "a hundred", "a thousand" or "a million". The shop counts it as the same thing either way, and lists it as it first came.
 - A phrase is deliverable if it's a thing, with any describing words before it, or several such joined by words like "of" and "and".
 - A phrase's picturability is the sum of its words' scores. A word that names a thing scores 7 for a creature, 6 for a person, 5 for food, a garment or a vehicle, 4 for an object, a plant or a part of the body, 3 for a place, stuff or weather, 2 for a noise, and 1 for a notion or an unknown word.
 - A describing word scores 5. A thing that describes another, as in "bunny phone", scores half of its own score, rounded up, or 1 if it's plural. A word before a lone "and" or "or" may name or describe, whichever scores more. A word that makes no sense where it stands scores 0.

@@ -9,6 +9,10 @@ fn check_wish(customer: Customer) {
   backward = hatter.mishear(phrase(wish.order.text()), standard)
   expect backward is some(made) and Delivery.of(made.phrase) == :ware(wish.ware)
 
+  // A ware's article can depend on the order's, as with "a dozen eggs", but a wish's mustn't.
+  with_a = hatter.mishear(phrase("a {wish.order.text()}"), standard)
+  expect with_a is some(made) and Delivery.of(made.phrase) == :ware(wish.ware)
+
   outright = hatter.mishear(phrase(wish.ware.a()), standard)
   expect outright is some(made) and Delivery.of(made.phrase) != :ware(wish.ware)
 

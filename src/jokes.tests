@@ -29,3 +29,10 @@ test "a thing is hurt to be asked for and overlooked" {
   expect joke(["nosy cook"], "cozy nook", asked: "a nosy cook")
     == "The nosy cook, being in plain view the whole time, looked rather hurt."
 }
+
+test "a dozen are the same thing in a joke, with or without their a" {
+  expect joke(["a dozen cots"], "cousin dots", asked: "dozen cots") is some(hurt)
+    and hurt.contains("rather hurt")
+  expect joke(["a dozen cots", "dozen cots"], "cat") is some(text)
+    and not text.contains("Meanwhile")
+}

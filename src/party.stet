@@ -7,7 +7,9 @@ import ./wares { Ware }
 pub fn tell(shop: Shop, edit rng: Rng) -> List<Text> {
   var guests = List<Ware>()
   for delivery in shop.stock {
-    if delivery is :ware(ware) { guests.push_unique(ware) }
+    if delivery is :ware(ware) and not guests.any(guest => guest.name == ware.name) {
+      guests.push(ware)
+    }
   }
 
   rng.shuffle(edit guests)

@@ -6,3 +6,9 @@ test "each guest gets one part that suits it" {
   expect tell(shop, edit rng)[1]
     == "It was held in the cozy nook. The nosy cook poured. Everyone had a slice of the sticky pie."
 }
+
+test "a dozen eggs are one guest, with or without their a" {
+  var shop = Shop.new(), rng = random.new(1)
+  for line in ["a dozen eggs", "dozen eggs"] { shop.add(:ware(ware(line))) }
+  expect tell(shop, edit rng)[1] == "Everyone had a slice of the dozen eggs."
+}

@@ -28,6 +28,7 @@ pub fn Delivery.of(phrase: Phrase) -> Delivery {
   article: Text? = match form {
     :singular => phrase.a_or_an(0)
     :uncounted => "some"
+    :plural if phrase.has_a_or_an(0) and is_count(phrase.words[0]) => phrase.a_or_an(0)
     :plural => none
   }
 
@@ -46,8 +47,12 @@ pub fn Delivery.of(phrase: Phrase) -> Delivery {
 
 // True of "a rhinoceros", which only looks like a plural, and not of "a dozen tulips".
 fn asks_for_one(phrase: Phrase) -> Bool {
-  phrase.has_a_or_an(0)
-    and not phrase.words.any(word => word.spelling is "dozen" | "hundred" | "thousand" | "million")
+  phrase.has_a_or_an(0) and not phrase.words.any(word => is_count(word))
+}
+
+// These take "a", although what they count is plural.
+fn is_count(word: Word) -> Bool {
+  word.spelling is "dozen" | "hundred" | "thousand" | "million"
 }
 
 // Returns "cat" for "black and white cat in a hat".
