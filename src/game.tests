@@ -153,6 +153,19 @@ test "a dozen eggs keep their a" {
   }
 }
 
+test "a doggy, a tarp, a choir and roofs are got right, and delivered" {
+  line = each("a doggy", "a tarp", "a choir", "roofs")
+  var game = Game.new(1)
+  expect game.say(line).lower_ascii().contains("\"{line},\" said the hatter, and stopped.")
+  expect game.shop.stock[0] is :ware(ware) and ware.a() == line and ware.kind != :curio
+}
+
+test "a soggy dock is delivered as a doggy sock" {
+  var game = Game.new(1)
+  _ = game.say("a soggy dock")
+  expect game.shop.stock[0] is :ware(ware) and ware.a() == "a doggy sock"
+}
+
 test "a ewe is shown to have the sound that it was given" {
   var game = Game.new(1)
   expect game.say("yummy goo").contains("[y]ummy [g]oo -> [g]ummy [(y)]ewe")

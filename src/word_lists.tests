@@ -54,6 +54,21 @@ test "things have a kind and a form" {
   expect word("took").thing is none
 }
 
+test "these everyday nouns name things, and so do their plurals" {
+  (kind, pairs) = each(
+    (Kind.creature, "doggy/doggies froggy/froggies"),
+    (Kind.person, "choir/choirs crew/crews"),
+    (Kind.object, "roof/roofs sphere/spheres splinter/splinters"),
+    (Kind.object, "stripe/stripes tarp/tarps winch/winches"),
+    (Kind.plant, "spruce/spruces"),
+    (Kind.body, "molar/molars waist/waists"),
+  )
+  for pair in pairs.words() {
+    expect pair.split('/').map(spelling => word(spelling).thing)
+      == [Thing { kind, form: :singular }, Thing { kind, form: :plural }]
+  }
+}
+
 test "only regular things get a regular plural, which can rhyme with any word" {
   expect word("bunnies").thing == Thing { kind: :creature, form: :plural }
   expect word("toes").sound.rest == word("nose").sound.rest
