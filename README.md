@@ -38,7 +38,7 @@ Only a whole form counts, so a can of worms keeps its can. He takes any other po
 
 With `--seed 7`, or any other number, the same lines always get the same story.
 
-He knows about 3,500 words, and the plurals of those that name things, in an American accent. They're in words/, along with the gags and the customers. Each file's top says how to add to it, and words/rhymes/short-vowels.txt says it for the rhymes.
+He knows about 3,500 words, and the plurals of those that name things, in an American accent. He knows some nouns only by their sound: they can slip, but an order for one gets a note and not the thing. The words are in words/, along with the gags and the customers. Each file's top says how to add to it, and words/rhymes/short-vowels.txt says it for the rhymes.
 
 He guesses at the sound of any other word, and can't tell a good guess from a bad one. So a swap is real only if it gives a different opening to every word that he doesn't know. "Cosy nook" slips, but "cosy funny bone" doesn't, although "cozy funny bone" does.
 

@@ -2,9 +2,9 @@
 # "plural" or "uncounted" for words that take no "a", or "irregular" for those with no regular plural.
 creature: adder ant ape asp badger bat beagle bear beast beaver bee beetle bird boar bug bull bunny
 creature: bustard butterfly camel cat chick chicken chimp clam collie colt cow crab crane creature
-creature: cricket critter crocodile crow cub dinosaur doe dog dolphin donkey dove dragon drake drone
+creature: cricket critter crocodile crow cub dinosaur doe dog doggy dolphin donkey dove dragon drake drone
 creature: duck duckling eagle eel elephant ewe fairy fawn ferret filly finch flamingo flea fly foal
-creature: fowl fox frog germ ghost ghoul giraffe gnat gnome gnu goat goblin grub gull guppy hamster
+creature: fowl fox frog froggy germ ghost ghoul giraffe gnat gnome gnu goat goblin grub gull guppy hamster
 creature: hare hawk hedgehog hen herring hippo hog horse hound imp jay kangaroo kitten kitty lamb
 creature: lark leech leopard lion lizard llama lobster mammal mare midge mink mite mole monkey
 creature: monster moth mule mutt nag newt octopus otter owl oyster panda parrot penguin pest pet
@@ -17,8 +17,8 @@ creature irregular: bass calf carp cod deer dormouse elf fish goose grouse louse
 creature irregular: sheep swine trout wolf
 creature plural: calves cattle dormice elves geese lice mice oxen wolves
 person: baby baker banker barber bard boss boy bride brother brute buddy bully cabbie caddy camper
-person: captain champ chap charmer chef chief chum clerk clown cook cop count cousin crier crone crook
-person: czar dad daddy dame daughter dean diver doctor driver drummer duchess dude duke dwarf earl
+person: captain champ chap charmer chef chief choir chum clerk clown cook cop count cousin crew crier crone
+person: crook czar dad daddy dame daughter dean diver doctor driver drummer duchess dude duke dwarf earl
 person: farmer fellow fighter foe fool friar friend gent giant girl glutton goon granny groom grouch
 person: grump guard guest guide guy hatter heir host jack jailer jester jockey joker judge kid king
 person: knave knight lad lady lass liar lord maid maker master mate mermaid miller mime miner mom
@@ -44,7 +44,7 @@ food uncounted: honey jam juice kale lard liver malt mash meat milk mince mousse
 food uncounted: pepper popcorn pork punch rice rye salt sauce soup spice sugar tea thyme toast wheat
 food uncounted: wine yeast
 plant: beech birch bloom bough branch bud bush clover crop daisy fern fir flower hedge herb lily log
-plant: nettle oak palm petal pine plant poppy posy reed root rose seed shrub sprig stalk stem stump
+plant: nettle oak palm petal pine plant poppy posy reed root rose seed shrub sprig spruce stalk stem stump
 plant: thistle thorn tree twig vine weed willow yew
 plant irregular: leaf
 plant plural: leaves
@@ -75,22 +75,22 @@ object: needle nest net nib nickel note oar pack packet pad paddle page pail pan
 object: pass patch pawn pearl pebble pedal peg pen pencil penny pew phone piano pile pill pillar
 object: pillow pin pipe plank plate platter plug pocket poker pole post poster pot potion pouch
 object: present printer prize prong prop pulley pump purse puzzle quill quilt quiver rack racket rag
-object: rail railing rake ramp rattle razor reel rock rod roller rope rudder rug sack saddle sail
+object: rail railing rake ramp rattle razor reel rock rod roller roof rope rudder rug sack saddle sail
 object: saucer saw scale scoop scrap screen screw scroll seat shard sheet shell shield shutter sieve
 object: sign sill sink skate sketch ski skittle slab slate sledge slide sling socket sofa spade
-object: spanner spear spike sponge spool spoon spout spring stack staff stair stake stamp stand
-object: steeple step stick sticker stile stilt stone stool stopper stove strap string swing switch
-object: sword tab table tack tag tape tassel teacup teapot teddy tent thread throne ticket tile tin
-object: tire toaster tome tool top torch towel toy trap tray treasure trough trowel trumpet trunk
+object: spanner spear sphere spike splinter sponge spool spoon spout spring stack staff stair stake stamp
+object: stand steeple step stick sticker stile stilt stone stool stopper stove strap string stripe swing
+object: switch sword tab table tack tag tape tarp tassel teacup teapot teddy tent thread throne ticket tile
+object: tin tire toaster tome tool top torch towel toy trap tray treasure trough trowel trumpet trunk
 object: tub tube umbrella urn vane vase vat vent wall wand watch web wedge weight wheel whip whisk
-object: whistle wick wicket window wiper wire wok wrapper wreath wrench zip zipper
+object: whistle wick wicket winch window wiper wire wok wrapper wreath wrench zip zipper
 object irregular: knife shelf
 object plural: dice knives shelves
 body: arm back beak beard belly blister blush bone brain brow bruise cheek chin claw curl dimple ear
 body: eye face fang fin finger fist flipper frown gill grin gut hand head heart heel hip hump jaw
-body: jowl knee knuckle lap lash leg limb lip lung mane mouth neck nose paw pimple rash rib scalp
+body: jowl knee knuckle lap lash leg limb lip lung mane molar mouth neck nose paw pimple rash rib scalp
 body: scar scowl shin shoulder skull smile snout sole spine stare tail thigh throat thumb toe tongue
-body: tummy tusk udder wart wing wrinkle wrist
+body: tummy tusk udder waist wart wing wrinkle wrist
 body irregular: foot hoof tooth
 body plural: feet hooves teeth
 body uncounted: fur hair skin
