@@ -171,6 +171,25 @@ test "a ewe is shown to have the sound that it was given" {
   expect game.say("yummy goo").contains("[y]ummy [g]oo -> [g]ummy [(y)]ewe")
 }
 
+test "an order may have 100 words, counting little words but not manners" {
+  longest = "cozy nook ".repeat(50)
+  var game = Game.new(1)
+  _ = game.say("{each("", "can I please have")} {longest}")
+  expect game.shop.stock[0].name() == "nosy cook" + " cozy nook".repeat(49)
+  expect game.respond(Command.read("a {longest}")) is [reply] and reply.contains("too long")
+}
+
+test "a line that's too long adds nothing, and brings no customer nearer" {
+  var game = Game.new(1)
+  for line in ["cozy nook", "funny bone", "cozy nook ".repeat(51)] {
+    expect not game.say(line).contains("Ding!")
+  }
+
+  listing = game.say("shop")
+  expect listing.count("* ") == 2 and not listing.contains("waiting")
+  expect game.say("jelly beans").contains("Ding!")
+}
+
 table Line | text: Str {
   slips    | "cozy nook"
   backward | "nosy cook"

@@ -19,3 +19,7 @@ seq 9000 | expect_quick_answer 'a column of numbers'
 yes 'zat dunny vook' | head -n 3000 | expect_quick_answer 'words whose sounds he can guess'
 { echo 'Alice Dinah Gryphon Tweedledum'; known; } | expect_quick_answer 'names at the start'
 { known; echo 'Alice Dinah Gryphon Tweedledum'; } | expect_quick_answer 'names at the end'
+
+yes 'cozy nook' | head -n 1000 | tr '\n' ' ' | timeout 1 "$PROGRAM" > out \
+  || { echo 'a thousand cozy nooks got no answer within a second'; exit 1; }
+grep -qF 'too long' out || { echo "a thousand cozy nooks weren't too long"; exit 1; }
