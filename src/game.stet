@@ -41,9 +41,11 @@ fn help() -> List<Text> {
   ]
 }
 
-// A line with nothing but manners and little words orders nothing.
+// A line with nothing but manners and little words orders nothing, and nor does one that's too
+// long.
 spec fn order_in(command: Command) -> Phrase? {
   :order(spellings) = command else return none
+  if spellings.size > 100 { return none }
   order = Phrase.read(spellings, standard)
   if order.words.size == 0 { none } else { order }
 }
@@ -61,6 +63,9 @@ pub fn Game.respond(edit self, command: Command) -> List<Text> {
   } else {
     @shop.stock == old @shop.stock and @counter.served == old @counter.served
   }
+
+  // A line that orders nothing changes nothing, so it brings no customer nearer.
+  claim if command is :order(_) and order_in(command) is none { identical(self, old self) }
 
   claim if old @counter.customer() is some(customer) and command is not :next {
     @counter.customer() == customer or @counter.served > old @counter.served

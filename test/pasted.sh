@@ -2,24 +2,36 @@
 # Pastes long texts into the built program, $PROGRAM, each as one line.
 set -eu
 
-# Types the words on standard input as one order, which he has to get right within seconds.
-expect_quick_answer() {
-  tr '\n' ' ' | timeout 20 "$PROGRAM" > out || { echo "$1 got no answer in time"; exit 1; }
-  tr -s '\n ' ' ' < out | grep -qF 'said the Hatter, and stopped.' || { echo "$1 slipped"; exit 1; }
+# Types the words on standard input as one line. The answer has to have the text $2, and come
+# within $3 seconds.
+expect_answer() {
+  tr '\n' ' ' | timeout "$3" "$PROGRAM" > out || { echo "$1 got no answer in time"; exit 1; }
+  tr -s '\n ' ' ' < out | grep -qF "$2" || { echo "$1 didn't get '$2'"; exit 1; }
 }
 
-yes 'Hold the rabbit while Alice was beginning to get very tired of sitting by her sister' \
-  | head -n 400 | expect_quick_answer 'a story of 6,400 words'
+# The whole of the text on standard input is too long, and its first 100 words get the answer $2.
+check_paste() {
+  tr ' ' '\n' > words
+  expect_answer "$1" 'too long' 1 < words
+  head -n 101 words | expect_answer "101 words of $1" 'too long' 1
+  head -n 100 words | expect_answer "100 words of $1" "$2" 5
+}
 
-# Whatever a text is made of, it has words that he doesn't know. It mustn't matter which, or where.
+right='said the Hatter, and stopped.'
+slips='At once!'
+
+yes 'Hold the rabbit while Alice was beginning to get very tired of sitting by her sister' \
+  | head -n 400 | check_paste 'a story of 6,400 words' "$right"
+
+# It mustn't matter which words he doesn't know, or where they are.
 known() { yes 'cozy nook funny bone bad salad' | head -n 1500; }
 
-yes 'el sombrerero loco sirve la merienda' | head -n 1500 | expect_quick_answer 'another language'
-seq 9000 | expect_quick_answer 'a column of numbers'
-yes 'zat dunny vook' | head -n 3000 | expect_quick_answer 'words whose sounds he can guess'
-{ echo 'Alice Dinah Gryphon Tweedledum'; known; } | expect_quick_answer 'names at the start'
-{ known; echo 'Alice Dinah Gryphon Tweedledum'; } | expect_quick_answer 'names at the end'
+yes 'el sombrerero loco sirve la merienda' | head -n 1500 | check_paste 'another language' "$right"
+seq 9000 | check_paste 'a column of numbers' "$right"
+yes 'zat dunny vook' | head -n 3000 | check_paste 'words whose sounds he can guess' "$right"
+{ echo 'Alice Dinah Gryphon Tweedledum'; known; } | check_paste 'names at the start' "$right"
+{ known; echo 'Alice Dinah Gryphon Tweedledum'; } | check_paste 'names at the end' "$slips"
 
-yes 'cozy nook' | head -n 1000 | tr '\n' ' ' | timeout 1 "$PROGRAM" > out \
-  || { echo 'a thousand cozy nooks got no answer within a second'; exit 1; }
-grep -qF 'too long' out || { echo "a thousand cozy nooks weren't too long"; exit 1; }
+# Nor must it matter if he knows them all. Among rhymes, nearly every swap is real.
+yes 'cozy nook' | head -n 1000 | check_paste 'a thousand cozy nooks' "$slips"
+yes 'bat cat hat mat rat gnat fat flat vat chat' | head -n 900 | check_paste 'rhymes' "$slips"
