@@ -2,7 +2,6 @@
 
 ## Open questions about the spec
 - **Is "please?" a polite "?", or nothing but manners?** Here a question mark that touches a word is only punctuation. So "please?" gets "Yes, but a WHAT?", and "?, please" gives help.
-- **Should an order have a longest length?** Here it doesn't. One that's nearly all words that he knows takes minutes at 2,000 words, as when "cozy nook" is pasted 1,000 times.
 
 ## Rules that must always hold
 1. A slip moves only opening sounds. None is added or lost, and the rest of each word stays as it was.

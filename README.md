@@ -63,6 +63,7 @@ These hold for any order and any vocabulary. A swap is a trade between any two w
 
 These hold for every command of a visit.
 - Each order adds just what he heard to the shop. No other command adds anything, and none takes anything out.
+- A line that's too long, or has nothing to order, changes nothing at all.
 - A customer is served when he delivers the thing that they wished for, and by nothing else. They wait until then, unless `next` sends them away.
 - The order that a wish was made from always serves its customer. Asking outright never does, nor does any order that sounds the same as the wish. This rests on the checks below.
 - No customer comes in wanting what the shop already has.
@@ -83,4 +84,5 @@ A customer's order has to slip to something that he can deliver, and have only s
 - That the code's lists of numbers and of words that are off limits are the ones above, and that a number before a plural is let through.
 - The word lists, which were written by hand. Tests check the form of each pronunciation, a sample of the sounds and kinds, that each thing has its plural, and that a list of rude words and their plurals is absent.
 
-An order can't slip if it has more than three words that sound like none of his, so a pasted story is answered at once. Any other can take a second at 300 words, half a minute at 1,000, and minutes beyond that.
+## The longest order
+An order may have 100 words at most, counting little words such as "a" and "of", but not manners. He says at once that a longer one is too long for him. That's no order, so it adds nothing to the shop, serves nobody, and brings no customer nearer.

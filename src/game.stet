@@ -11,6 +11,9 @@ import ./shop { Shop }
 import ./wares { Delivery }
 import ./word_lists { standard }
 
+// The time that he needs grows with the cube of an order's length.
+const max_order_words = 100
+
 pub type Game { narrator: Narrator, counter: Counter, shop: Shop = Shop.new() }
 
 pub fn Game.new(seed: Int) -> Game {
@@ -41,8 +44,7 @@ fn help() -> List<Text> {
   ]
 }
 
-// A line with nothing but manners and little words orders nothing, and nor does one that's too
-// long.
+// A line orders nothing if it's too long, or has only manners and little words.
 spec fn order_in(command: Command) -> Phrase? {
   :order(spellings) = command else return none
   if spellings.size > 100 { return none }
@@ -85,6 +87,9 @@ pub fn Game.respond(edit self, command: Command) -> List<Text> {
   }
 
   match command {
+    :order(spellings) if spellings.size > max_order_words => [
+      "\"That's too long for me!\" cried the Hatter. \"{max_order_words} words at most, please.\"",
+    ]
     :order(spellings) => @take_order(Phrase.read(spellings, standard))
     :shop => [@shop.listing().join("\n")] + @counter.reminder()
     :idea => [suggestion(ideas.any_order(@shop, edit @narrator.rng))]

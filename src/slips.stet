@@ -152,7 +152,7 @@ pub fn real_sounding_slips(sounds: [Sound], known: Set<Sound>) -> List<Slip> {
   claim every slip: Slip { result.has(slip) == slip.sounds_real(sounds, known) }
   claim is_in_order(result)
 
-  // A slip changes three words at most. This spares a pasted story the search through every pair.
+  // A slip changes three words at most. This spares an order of unknown words the search.
   unknown = List.filled_by(sounds.size, at => at).filter(at => not known.has(sounds[at]))
   if unknown is [a, b, c, d, ..] {
     prove a < b < c < d

@@ -13,11 +13,11 @@ expect_text 'a [c]ozy [n]ook -> a [n]osy [c]ook'
 printf 'funny\377\033bone\n' | "$PROGRAM" > out
 expect_text '[b]unny [ph]one'
 
-# An order has no limit on its length. This one has 300 words, and thousands of real slips.
-yes 'cozy nook funny bone bad salad' | head -n 50 | tr '\n' ' ' | "$PROGRAM" > out
+# This order is nearly as long as one can be, and has hundreds of real slips.
+yes 'cozy nook funny bone bad salad' | head -n 16 | tr '\n' ' ' | "$PROGRAM" > out
 expect_text 'At once!'
 
-# Nor do its manners. These are 100,000 words.
+# Its manners have no limit. These are 100,000 words.
 {
   yes 'hello could you please get me' | head -n 10000
   echo 'a cozy nook'
