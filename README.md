@@ -47,7 +47,7 @@ These are off limits to the game's own ideas: balls, crack, cracks, hump, humps,
 
 That list is the whole rule. It can't judge a phrase, so other words may still add up to something that you'd rather not read aloud. And the Hatter still knows the listed words. What you order slips to them as it would to any others, and stays in the shop for later jokes. He may also name one as the rhyme for a word of yours that he doesn't know.
 
-The game's own ideas also keep their numbers in order. In those same places, "two" to "ten", "dozen" and "many" stand only just before a plural. So the Dormouse may suggest "late eggs", for eight legs, but never "a blue tomb", for a two bloom. Your own orders may do as they like.
+Numbers have a rule too. In a suggestion, a customer's order or what either slips to, "two" to "ten", "dozen" and "many" may stand only straight before a plural. So the Dormouse may suggest "late eggs", for eight legs, but never "a blue tomb", for a two bloom. Your own orders may do as they like.
 
 ## What's proved
 The proofs start from an order that has been read into words and sounds, and end at what he hears, what the shop holds and who is served. They cover the calls that return, so they don't rule out a crash.
@@ -63,7 +63,7 @@ These hold for any order and any vocabulary. A swap is a trade between any two w
 
 These hold for every command of a visit.
 - Each order adds just what he heard to the shop. No other command adds anything, and none takes anything out.
-- A line that's too long, or has nothing to order, changes nothing at all.
+- Ordering more than 100 words, or nothing but little words, changes nothing at all.
 - A customer is served when he delivers the thing that they wished for, and by nothing else. They wait until then, unless `next` sends them away.
 - The order that a wish was made from always serves its customer. Asking outright never does, nor does any order that sounds the same as the wish. This rests on the checks below.
 - No customer comes in wanting what the shop already has.
@@ -74,6 +74,7 @@ A customer's order has to slip to something that he can deliver, and have only s
 
 ## What's only tested
 - Reading a line into words, and guessing the sound of an unknown word. So it's only tested that a word which keeps its opening is spelled as you typed it.
+- That the longest order, and a longer paste, are answered quickly.
 - Putting anything into words on the screen: the slip, his astonishment, the jokes, the hints, the suggestions and the list of what's in the shop.
 - That typing the order which the hints give serves the customer. That's tested for every customer in words/customers.txt, and for a sample of the made-up ones.
 - That a written customer's plea names their wish, and that neither it nor their name has a word that's off limits.
