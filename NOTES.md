@@ -22,7 +22,7 @@
 - Customers leave their things in the shop, and each finds a reason to.
 - An opening is every consonant before the first vowel, and moves whole. It may be empty, so "oiled box" becomes "boiled ox".
 - Each spelling has one pronunciation. "Bow" rhymes with "toe", and "tear" with "chair".
-- A word whose sound doesn't change keeps the player's spelling, if he knows it, even where another would make a thing. So "sneezy quail bare" gets a note, and not a queasy snail bear. Otherwise he takes the spelling that scores most where it stands, and of equal ones the first in his lists.
+- He doesn't respell a word whose sound didn't change, even to make a thing, so "sneezy quail bare" gets a note and not a queasy snail bear. For a word that slipped, he takes the spelling that scores most where it stands, and of equal ones the first in his lists.
 - Two rhymes can trade, and then they only change places, as "fat cat" and "cat fat" do.
 - He guesses that an unknown word rhymes with the known words that end the same way, and says so. It has to come out as a known word, or else there's no slip.
 - When he gets an order right, he repeats the player's own words, whatever they are, apart from the next three rules. An unknown word is taken to name a thing.

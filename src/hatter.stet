@@ -124,6 +124,7 @@ fn spell_out(slip: Slip, order: Phrase, vocabulary: Vocabulary) -> Phrase {
       order.slot(at).points(rival.words[at]) <= order.slot(at).points(spelled.words[at])
     }
 
+    // A word's points for its slot are its score in the ranking.
     prove every at in 0..sounds.size { word_score(rival, at) <= word_score(spelled, at) }
 
     // Each word is the best for its slot, so the whole is the best too.
