@@ -1,19 +1,23 @@
 # Notes
 
 ## Open questions about the spec
-- **Is "please?" a polite "?", or nothing but manners?** Here a question mark that touches a word is only punctuation. So "please?" gets "Yes, but a WHAT?", and "?, please" gives help.
+- **Is a customer who has gone home told of once, or until the player types something?** Here the greeting changes nothing, not even that. So after a visit with no lines but `quit`, the next greeting says it again, or has them waiting if the lists were put back.
+- **Is a slip of paper "a thing of that name"?** Here it isn't. If "cat flap" was pinned up before he could deliver one, a customer may still want a cat flap, and `shop` then lists the slip and the thing apart.
 
 ## Rules that must always hold
 1. A slip moves only opening sounds. None is added or lost, and the rest of each word stays as it was.
 2. Every word that comes out of a slip is in his vocabulary, and none of those is unfit for a child.
 3. If any slip names something that he can deliver, he picks such a slip, and the most picturable of them.
 4. He gets my order right when no real swap exists, and only then.
-5. Whatever he delivers stays in the shop.
+5. Whatever he delivers stays in the shop, with the name and the trick that it came with. If the shop is kept, whatever I saw delivered is there next time, however the game ended and whatever was done to the lists.
 6. Every customer can be satisfied by ordering backward, and never by asking outright, nor by anything but the thing that they wished for.
 7. A line gets the same answer with its manners as without them, whether it's an order or a command.
 8. The game never proposes one of the words that README.md lists as off limits, nor an order that slips to one. That goes for the written customers too.
 9. A word whose opening doesn't change comes out of a slip just as I typed it, apart from capitals, a possessive's apostrophe, and "a" or "an".
 10. The game never proposes a number before anything but a plural, nor an order that slips to one. That goes for the written customers too.
+11. Stopping and coming back changes nothing. With the same lists and seed, my lines get the answers that one unbroken visit would give, apart from the greetings and farewells.
+12. A customer who is waiting when I come back can still be served by the order that the hints give.
+13. If the game is killed, a kept shop opens as it was either before the last line or after it. A file that's refused is left as it was.
 
 ## Other rules
 - Little words never trade. "A", "the", "of", "and" and their kind stay put, so that a pack of lies becomes a lack of pies, and a cat in a hat never becomes "at kin a hat".
@@ -36,10 +40,15 @@
 - Of equal slips, he takes the leftmost trade, and a hop last. Trades that start at the same word go by their second. Hops go from left to right too, with the one that passes sounds rightward first. The same order always gets the same slip.
 - A line is a command only if that's all that is left once its manners are dropped, so "a hint of mint" is an order. "Hello" or "hi" gives help only when it's alone on its line.
 - Commands have other names: "look", "look around" and "inventory" for `shop`, "ideas" and "an idea" for `idea`, "a hint" for `hint`, "skip" and "customer" for `next`, "?" for `help`, and "exit", "bye" and "goodbye" for `quit`.
-- Any other line with nothing but manners gets "Yes, but a WHAT?", and adds nothing to the shop.
+- Any other line with nothing but manners gets "Yes, but a WHAT?", and adds nothing to the shop. A question mark that touches a word is only punctuation, so that goes for "please?", while "?, please" gives help.
 - Every "thanks" and "thank you" at the end of a line is dropped, however many there are.
 - The Dormouse's suggestion keeps one of the player's last two words if it can, but never one that's off limits.
-- The first customer comes after three orders, and each later one an order after the last was served. Nobody wants what the shop already has.
+- The first customer comes after three orders, and each later one an order after the last was served. Nobody wants a thing with the name of one that the shop already has, and the Dormouse doesn't suggest one.
 - Customers get harder after every second one that is served, and start over from the easiest after each tea party. Made-up ones always want two words.
 - A customer waits for ever. One who is sent away by `next` gives the answer, and doesn't come back. Once the written customers have all been, five made-up ones follow, and then their numbered cousins.
-- The shop lasts for one visit, and nothing is saved.
+- Customers are told apart by name, written and made-up ones alike. So a written one with the name of anybody who has been doesn't come, a made-up name is passed over if its owner has been, and two written ones with one name stop the build.
+- A customer who is waiting keeps the plea and the order that they came with, even if their line in the list is changed or removed. They go home only if that order no longer gets a thing with their wish's name, or may no longer be proposed.
+- A written customer who hasn't been yet comes as the list now has them. One who was added comes after the others of their level.
+- A new shop is saved as it opens, so it keeps its seed even if nothing is typed, and the next visit gets the greeting.
+- A line that changes nothing, such as `shop` or `help`, is answered even if the shop could no longer be saved.
+- If a shop's file is removed during a game, the next save puts it back. If another file has taken its place, the game stops and leaves that one alone.
