@@ -106,7 +106,7 @@ pub fn Counter.hint(edit self) -> Text? {
 // Sends away whoever is waiting, and lets in the next customer.
 pub fn Counter.call_next(edit self, shop: Shop, edit narrator: Narrator) -> List<Text> {
   claim @served == old @served
-  claim if @customer() is some(customer) { not shop.stock.has(:ware(customer.wish.ware)) }
+  claim if @customer() is some(customer) { not shop.holds(customer.wish.ware.name) }
 
   var reply = List<Text>()
   if @state is :serving(customer) {

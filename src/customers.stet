@@ -88,9 +88,9 @@ pub fn Street.new(edit rng: Rng) -> Street {
 // Returns the regular who is nearest to this level, or a passer-by once they've all been. Nobody
 // wants what the shop already has, so it's none if the shop has everything.
 pub fn Street.next(edit self, level: Level, shop: Shop, edit rng: Rng) -> Customer? {
-  claim if result is some(customer) { not shop.stock.has(:ware(customer.wish.ware)) }
+  claim if result is some(customer) { not shop.holds(customer.wish.ware.name) }
 
-  @waiting.retain(customer => shop.count(:ware(customer.wish.ware)) == 0)
+  @waiting.retain(customer => not shop.has_ware(customer.wish.ware.name))
   if @waiting.find_min_by(customer => (customer.level - level).abs()) is some(at) {
     return @waiting.remove(at)
   }
@@ -109,7 +109,7 @@ fn passer_by_name(earlier: Size) -> Text {
 }
 
 fn passer_by(who: Str, shop: Shop, edit rng: Rng) -> Customer? {
-  claim if result is some(customer) { not shop.stock.has(:ware(customer.wish.ware)) }
+  claim if result is some(customer) { not shop.holds(customer.wish.ware.name) }
 
   wish = Wish.granted_by(try ideas.any_order(shop, edit rng))
   reasons = [

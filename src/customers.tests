@@ -1,6 +1,6 @@
 import sim
 import tasks
-import ./helpers { has_listed_word, phrase }
+import ./helpers { has_listed_word, phrase, ware }
 
 fn check_wish(customer: Customer) {
   wish = customer.wish
@@ -58,9 +58,24 @@ test "so do passers-by, and nobody wants what the shop has" {
   for _ in 0..regulars.size + 30 {
     customer = street.next(1, shop, edit rng) else panic("nobody came")
     check_wish(customer)
-    expect shop.count(:ware(customer.wish.ware)) == 0
+    expect shop.count_by_name(:ware(customer.wish.ware)) == 0
     shop.add(:ware(customer.wish.ware))
   }
+}
+
+// Lets in this many customers, and returns their names.
+fn Street.names(edit self, count: Size, shop: Shop = Shop.new()) -> List<Text> {
+  var rng = random.new(1), came = List<Text>()
+  for _ in 0..count { came.push(@next(1, shop, edit rng)?.who else "nobody") }
+  came
+}
+
+test "nobody wants a thing that the shop has with an older trick, but a slip of paper won't do" {
+  var rng = random.new(1), street = Street.new(edit rng), shop = Shop.new()
+  shop.add(:ware(Ware { ..ware("cat flap"), gag: "banging in the wind" }))
+  shop.add(:note("curly bat"))
+  came = street.names(regulars.size, shop)
+  expect not came.has("the Cheshire Cat") and came.has("the Lamplighter")
 }
 
 test "a regular who is sent away doesn't come back" {

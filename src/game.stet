@@ -75,7 +75,7 @@ pub fn Game.respond(edit self, command: Command) -> List<Text> {
 
   // Nobody comes in wanting what the shop already has.
   claim if @counter.customer() is some(customer) and old @counter.customer() != customer {
-    not @shop.stock.has(:ware(customer.wish.ware))
+    not @shop.holds(customer.wish.ware.name)
   }
 
   // The order that the hints give serves the customer. One that sounds like their wish never does.

@@ -58,8 +58,7 @@ pub spec fn is_fit_to_propose(order: Phrase) -> Bool {
 
 pub spec fn brings_new_ware(order: Phrase, shop: Shop) -> Bool {
   made = hatter.mishear(order, standard) else return false
-  delivery = Delivery.of(made.phrase)
-  delivery is :ware(_) and not shop.stock.has(delivery)
+  Delivery.of(made.phrase) is :ware(ware) and not shop.holds(ware.name)
 }
 
 // Returns an order of two words whose slip is a vivid thing that isn't in the shop yet. It's none
@@ -108,12 +107,11 @@ fn search(firsts: [Word], seconds: [Word], shop: Shop, edit rng: Rng) -> Phrase?
 
 fn is_worth_making(order: Phrase, shop: Shop) -> Bool {
   made = hatter.mishear(order, standard) else return false
-  delivery = Delivery.of(made.phrase)
-  delivery is :ware(ware)
+  Delivery.of(made.phrase) is :ware(ware)
     and ware.kind.vividness >= 4
     and made.phrase.words[0].gag is not none
     and order.words[0].sound.rest != order.words[1].sound.rest  // Rhymes would only change places.
-    and shop.count(delivery) == 0
+    and not shop.has_ware(ware.name)
     and not has_word_off_limits(order)
     and not has_word_off_limits(made.phrase)
     and numbers_agree(order)

@@ -1,5 +1,6 @@
 import ./commands { Command }
-import ./helpers { listed_words, phrase }
+import ./helpers { listed_words, phrase, ware }
+import ./wares { Ware }
 
 const readme: [u8] = embed "../README.md"
 
@@ -31,9 +32,16 @@ test "every idea slips to a ware that the shop doesn't have" {
   var shop = Shop.new(), rng = random.new(each(0..3))
   for _ in 0..20 {
     delivery = delivered(any_order(shop, edit rng) else panic("there was no idea"))
-    expect delivery is :ware(_) and shop.count(delivery) == 0
+    expect delivery is :ware(_) and shop.count_by_name(delivery) == 0
     shop.add(delivery)
   }
+}
+
+test "an idea isn't for a thing that the shop has with an older trick" {
+  var shop = Shop.new()
+  expect is_worth_making(phrase("cozy nook"), shop)
+  shop.add(:ware(Ware { ..ware("nosy cook"), gag: "peering through the keyhole" }))
+  expect not is_worth_making(phrase("cozy nook"), shop)
 }
 
 test "a lead keeps one of the player's words" {

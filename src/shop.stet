@@ -13,23 +13,31 @@ pub fn Shop.add(edit self, take delivery: Delivery) {
   @stock.push(delivery)
 }
 
-pub fn Shop.count(self, delivery: Delivery) -> Size {
-  claim (result > 0) == @stock.has(delivery)
+// It goes by the name, since a thing that came before the lists were edited may differ in all else.
+pub spec fn Shop.holds(self, name: Str) -> Bool {
+  any kept in @stock { kept is :ware(ware) and ware.name == name }
+}
 
-  @stock.count(kept => kept == delivery)
+pub fn Shop.has_ware(self, name: Str) -> Bool {
+  claim result == @holds(name)
+
+  @stock.any(kept => kept is :ware(ware) and ware.name == name)
 }
 
 pub fn Shop.count_by_name(self, delivery: Delivery) -> Size {
-  name = delivery.name()
-  @stock.count(kept => kept.name() == name)
+  wanted = entry_for(delivery)
+  @stock.count(kept => entry_for(kept) == wanted)
 }
+
+// Once the lists have been edited, a slip of paper may have the name of a thing. It isn't one.
+fn entry_for(delivery: Delivery) -> (Bool, Text) { (delivery is :ware(_), delivery.name()) }
 
 // Returns a line for each different thing, from the oldest to the newest.
 pub fn Shop.listing(self) -> List<Text> {
   if @stock.is_empty() { return ["So far the shop held nothing but hats."] }
 
   var listing: List<Text> = ["Besides the hats, the shop held:"]
-  for _, alike in @stock.group_by(delivery => delivery.name()) {
+  for _, alike in @stock.group_by(entry_for) {
     times = if alike.size > 1 { " (ordered {alike.size} times)" } else { "" }
     listing.push(match alike[0] {
       :ware(ware) => "* {ware.a()}, {ware.gag}{times}"

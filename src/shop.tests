@@ -12,3 +12,12 @@ test "the listing has each thing once, with its count" {
     "* a slip that said \"shake a tower\"",
   ]
 }
+
+test "a slip of paper is listed apart from a thing of the same name" {
+  var shop = Shop.new()
+  shop.add(:note("nosy cook"))
+  shop.add(:ware(ware("nosy cook")))
+  expect shop.listing()[1..]
+    == ["* a slip that said \"nosy cook\"", "* a nosy cook, reading your letters"]
+  expect shop.count_by_name(:ware(ware("nosy cook"))) == 1
+}
