@@ -61,7 +61,16 @@ pub proof fn outright_misses(wish: Wish, order: Phrase, heard: Slipped?) {
 pub data Customer { level: Level, who: Text, plea: Text, wish: Wish }
 
 // They're read as the program is built, so a mistake in the list stops the build.
-const regulars: List<Customer> = word_lists.entries(customers_file).map(line => read_customer(line))
+const regulars: List<Customer> = read_customers(customers_file)
+
+fn read_customers(file: [u8]) -> List<Customer> {
+  customers = word_lists.entries(file).map(line => read_customer(line))
+  for who, namesakes in customers.group_by(customer => customer.who) {
+    if namesakes.size > 1 { panic("two customers are called {who}") }
+  }
+
+  customers
+}
 
 fn read_customer(line: Str) -> Customer {
   [level, who, order, plea] =
@@ -76,8 +85,12 @@ fn read_customer(line: Str) -> Customer {
 
 pub type Street {
   waiting: List<Customer>,  // The regulars who haven't come in yet.
-  passers_by: Size = 0,     // How many have come in.
+  been: Set<Text> = Set(),  // Everyone who has, by name.
+  passers_by: Size = 0,     // How many of the made-up names are known to be taken.
 }
+
+// The regulars are saved by name alone, since their list may have been edited by the next visit.
+pub data SavedStreet { waiting: List<Text>, been: Set<Text>, passers_by: Size }
 
 pub fn Street.new(edit rng: Rng) -> Street {
   var waiting = copy regulars
@@ -85,19 +98,42 @@ pub fn Street.new(edit rng: Rng) -> Street {
   Street { waiting }
 }
 
+pub fn Street.saved(self) -> SavedStreet {
+  SavedStreet {
+    waiting: @waiting.map(customer => customer.who),
+    been: @been,
+    passers_by: @passers_by,
+  }
+}
+
+// The regulars keep their places in line, and any who are new to the list join the end of it.
+pub fn Street.restore(saved: SavedStreet) -> Street {
+  waiting = regulars
+    .filter(customer => not saved.been.has(customer.who))
+    .sorted_by(customer => saved.waiting.find(customer.who) else saved.waiting.size)
+  Street { waiting, been: saved.been, passers_by: saved.passers_by }
+}
+
 // Returns the regular who is nearest to this level, or a passer-by once they've all been. Nobody
 // wants what the shop already has, so it's none if the shop has everything.
 pub fn Street.next(edit self, level: Level, shop: Shop, edit rng: Rng) -> Customer? {
   claim if result is some(customer) { not shop.holds(customer.wish.ware.name) }
 
-  @waiting.retain(customer => not shop.has_ware(customer.wish.ware.name))
-  if @waiting.find_min_by(customer => (customer.level - level).abs()) is some(at) {
-    return @waiting.remove(at)
-  }
-
-  customer = try passer_by(passer_by_name(@passers_by), shop, edit rng)
-  @passers_by += 1
+  customer = try (@next_regular(level, shop) else @next_passer_by(shop, edit rng))
+  @been.add(customer.who)
   customer
+}
+
+fn Street.next_regular(edit self, level: Level, shop: Shop) -> Customer? {
+  wanting = @waiting.filter(customer => not shop.has_ware(customer.wish.ware.name))
+  nearest = try wanting.min_by(customer => (customer.level - level).abs())
+  @waiting.retain(customer => customer.who != nearest.who)
+  nearest
+}
+
+fn Street.next_passer_by(edit self, shop: Shop, edit rng: Rng) -> Customer? {
+  while @been.has(passer_by_name(@passers_by)) { @passers_by += 1 }
+  passer_by(passer_by_name(@passers_by), shop, edit rng)
 }
 
 // Nobody comes in twice, so once the names run out it's their cousins who come.

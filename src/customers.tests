@@ -103,3 +103,48 @@ test "the customer suits the level" {
   level = Level(each(1..=hardest_level))
   expect street.next(level, Shop.new(), edit rng)?.level == level
 }
+
+test "two written customers can't have one name" {
+  sim.allow_panics(1)
+  file = "1 | the Cook | bumpy jug | That!\n2 | the Cook | flat cap | This!\n"
+  expect tasks.isolated(() => read_customers(file).size) fails _
+}
+
+test "a street is restored just as it was saved" {
+  var rng = random.new(each(0..3)), street = Street.new(edit rng), shop = Shop.new()
+  shop.add(:ware(regulars[0].wish.ware))
+  for _ in 0..regulars.size + 8 {
+    expect Street.restore(street.saved()) == street
+    _ = street.next(2, shop, edit rng)
+  }
+}
+
+// A street as it was saved when the list had these regulars, after this many customers.
+fn saved_after(count: Size, listed: [Customer]) -> SavedStreet {
+  var street = Street { waiting: listed }
+  _ = street.names(count)
+  street.saved()
+}
+
+test "a regular who was added comes before any more passers-by, and nobody comes again" {
+  var street = Street.restore(saved_after(regulars.size, regulars[1..]))  // Up to the Bishop.
+  expect street.names(2) == [regulars[0].who, "the Gryphon"]
+}
+
+test "a regular who was removed never arrives" {
+  removed = Customer { ..regulars[0], who: "the Cook" }
+  var street = Street.restore(saved_after(0, [removed] + regulars))
+  expect street.names(regulars.size + 1).sorted()
+    == (regulars.map(customer => customer.who) + ["the Bishop"]).sorted()
+}
+
+test "a regular who has been doesn't come again with another wish" {
+  before = Customer { ..regulars[1], who: regulars[0].who }
+  var street = Street.restore(saved_after(1, [before]))
+  expect not street.names(regulars.size + 5).has(before.who)
+}
+
+test "no passer-by has the name of a regular who has been" {
+  var street = Street { waiting: [Customer { ..regulars[0], who: "the Gryphon" }] }
+  expect street.names(3) == ["the Gryphon", "the Bishop", "the Carpenter"]
+}

@@ -1,6 +1,7 @@
 # level | who | an order that gets what they want | what they say, which has to name it
 # None of it may have a word that README.md lists as off limits, and the order has to
 # be in words that he knows. A number in the order or the wish has to stand just before a plural.
+# A kept shop tells customers apart by name, so no two may have the same one.
 
 # 1: Swapping the letters is enough.
 1 | the Lamplighter | burly cat | My belfry is full of straight ones. Have you a curly bat?
