@@ -47,7 +47,7 @@
 - Customers get harder after every second one that is served, and start over from the easiest after each tea party. Made-up ones always want two words.
 - A customer waits for ever. One who is sent away by `next` gives the answer, and doesn't come back. Once the written customers have all been, five made-up ones follow, and then their numbered cousins.
 - Customers are told apart by name, written and made-up ones alike. So a written one with the name of anybody who has been doesn't come, a made-up name is passed over if its owner has been, and two written ones with one name stop the build.
-- A customer who is waiting keeps the plea and the order that they came with, even if their line in the list is changed or removed. They go home only if that order no longer gets a thing with their wish's name, or may no longer be proposed.
+- A customer who is waiting keeps the plea and the order that they came with, even if their line in the list is changed or removed. They go home only if that order no longer gets a thing with their wish's name, or fails the checks that README.md lists for every wish.
 - A written customer who hasn't been yet comes as the list now has them. One who was added comes after the others of their level.
 - A new shop is saved as it opens, so it keeps its seed even if nothing is typed, and the next visit gets the greeting.
 - A line that changes nothing, such as `shop` or `help`, is answered even if the shop could no longer be saved.

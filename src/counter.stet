@@ -1,5 +1,5 @@
 // Serving the customers, one at a time.
-import ./customers { Customer, Level, Street, hardest_level }
+import ./customers { Customer, Level, SavedCustomer, SavedStreet, Street, hardest_level }
 import ./narrator { Narrator, capitalized, marked }
 import ./party
 import ./shop { Shop }
@@ -21,6 +21,30 @@ pub type Counter {
 
 pub fn Counter.new(edit narrator: Narrator) -> Counter {
   Counter { street: Street.new(edit narrator.rng) }
+}
+
+pub type SavedState = quiet(orders_left: Int) | serving(SavedCustomer)
+pub data SavedCounter { street: SavedStreet, state: SavedState, hints_given: Size, served: Size }
+
+pub fn Counter.saved(self) -> SavedCounter {
+  state: SavedState = match @state {
+    :quiet(orders_left) => :quiet(orders_left)
+    :serving(customer) => :serving(customer.saved())
+  }
+
+  SavedCounter { street: @street.saved(), state, hints_given: @hints_given, served: @served }
+}
+
+// A customer who can no longer be served goes home, and the next order brings someone else.
+pub fn Counter.restore(saved: SavedCounter) -> Counter {
+  state: State = match saved.state {
+    :quiet(orders_left) => :quiet(orders_left)
+    :serving(expected) if Customer.restore(expected) is some(customer) => :serving(customer)
+    :serving(_) => :quiet(orders_between_customers)
+  }
+
+  street = Street.restore(saved.street)
+  Counter { street, state, hints_given: saved.hints_given, served: saved.served }
 }
 
 pub fn Counter.customer(self) -> Customer? {

@@ -27,21 +27,34 @@ pub type Wish { pub readonly order: Phrase, pub readonly made: Slipped, pub read
 // If he didn't know an order's sounds, its wish might not slip back, and asking outright would do.
 fn is_all_known(order: Phrase) -> Bool { order.words.all(word => standard.sounds.has(word.sound)) }
 
+// Why an order can't be a customer's.
+table Flaw   | text: Str {
+  no_slip    | "has no slip"
+  no_thing   | "slips to something that can't be delivered"
+  stranger   | "has a word that he doesn't know"
+  off_limits | "has or slips to a word that's off limits"
+  number     | "has or slips to a number that isn't before a plural"
+}
+
+fn Wish.checked(order: Phrase) -> Wish {
+  claim if succeeds { result.order == order }
+
+  made = hatter.mishear(order, standard) else fail Flaw.no_slip
+  :ware(ware) = Delivery.of(made.phrase) else fail Flaw.no_thing
+  if not is_all_known(order) { fail Flaw.stranger }
+  if ideas.has_word_off_limits(order) or ideas.has_word_off_limits(made.phrase) {
+    fail Flaw.off_limits
+  }
+
+  if not (ideas.numbers_agree(order) and ideas.numbers_agree(made.phrase)) { fail Flaw.number }
+
+  Wish { order, made, ware }
+}
+
 fn Wish.granted_by(order: Phrase) -> Wish {
   claim result.order == order
 
-  made = hatter.mishear(order, standard) else panic("{order.text()} has no slip")
-  :ware(ware) = Delivery.of(made.phrase) else panic("{made.phrase.text()} can't be delivered")
-  if not is_all_known(order) { panic("{order.text()} has a word that he doesn't know") }
-  if ideas.has_word_off_limits(order) or ideas.has_word_off_limits(made.phrase) {
-    panic("{order.text()} has or slips to a word that's off limits")
-  }
-
-  if not (ideas.numbers_agree(order) and ideas.numbers_agree(made.phrase)) {
-    panic("{order.text()} has or slips to a number that isn't before a plural")
-  }
-
-  Wish { order, made, ware }
+  Wish.checked(order) catch flaw { panic("{order.text()} {flaw.text}") }
 }
 
 // The wish's own words slip to something else, since the sounds can always move back. An order that
@@ -59,6 +72,27 @@ pub proof fn outright_misses(wish: Wish, order: Phrase, heard: Slipped?) {
 }
 
 pub data Customer { level: Level, who: Text, plea: Text, wish: Wish }
+
+// The order is saved as the hints give it, and the wish by its name.
+pub data SavedCustomer { level: Level, who: Text, plea: Text, order: Text, wish: Text }
+
+pub fn Customer.saved(self) -> SavedCustomer {
+  SavedCustomer {
+    level: @level,
+    who: @who,
+    plea: @plea,
+    order: @wish.order.text(),
+    wish: @wish.ware.name,
+  }
+}
+
+// Tries the order again on today's lists. It's none if that no longer gets the customer their wish,
+// or may no longer be proposed.
+pub fn Customer.restore(saved: SavedCustomer) -> Customer? {
+  wish = Wish.checked(Phrase.read(phrases.spellings(saved.order), standard)) catch _ { return none }
+  if wish.ware.name != saved.wish { return none }
+  Customer { level: saved.level, who: saved.who, plea: saved.plea, wish }
+}
 
 // They're read as the program is built, so a mistake in the list stops the build.
 const regulars: List<Customer> = read_customers(customers_file)

@@ -148,3 +148,31 @@ test "no passer-by has the name of a regular who has been" {
   var street = Street { waiting: [Customer { ..regulars[0], who: "the Gryphon" }] }
   expect street.names(3) == ["the Gryphon", "the Bishop", "the Carpenter"]
 }
+
+test "every customer is restored just as they were saved" {
+  var rng = random.new(each(0..3)), street = Street.new(edit rng)
+  for _ in 0..regulars.size + 30 {
+    customer = street.next(1, Shop.new(), edit rng) else panic("nobody came")
+    expect Customer.restore(customer.saved()) == customer
+  }
+}
+
+// Each of these is a wish that other lists could have allowed.
+test "a customer isn't restored if today's lists or rules are against their order" {
+  (order, wish) = each(
+    ("purple elephant", "urple pelephant"),
+    ("take a shower", "shake a tower"),
+    ("cozy nook", "nosey cook"),
+    ("zat boo", "bat zoo"),
+    ("jumping thugs", "thumping jugs"),
+    ("thumping jugs", "jumping thugs"),
+    ("blue tomb", "two bloom"),
+    ("eight lie", "late eye"),
+  )
+  expect Customer.restore(SavedCustomer { ..regulars[0].saved(), order, wish }) is none
+}
+
+test "a customer who is no longer in the list is restored if their order still works" {
+  saved = SavedCustomer { ..regulars[0].saved(), who: "the Cook", plea: "That!" }
+  expect Customer.restore(saved)?.saved() == saved
+}

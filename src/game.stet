@@ -1,6 +1,6 @@
-// One visit to the shop. Commands come in, and paragraphs go out.
+// The game, from one line to the next. Commands come in, and paragraphs go out.
 import ./commands { Command }
-import ./counter { Counter }
+import ./counter { Counter, SavedCounter }
 import ./customers
 import ./hatter
 import ./ideas
@@ -19,6 +19,17 @@ pub type Game { narrator: Narrator, counter: Counter, shop: Shop = Shop.new() }
 pub fn Game.new(seed: Int) -> Game {
   var narrator = Narrator.new(seed)
   Game { counter: Counter.new(edit narrator), narrator }
+}
+
+// All that carries on from one visit to the next.
+pub data SavedGame { narrator: Narrator, counter: SavedCounter, shop: Shop }
+
+pub fn Game.saved(self) -> SavedGame {
+  SavedGame { narrator: @narrator, counter: @counter.saved(), shop: @shop }
+}
+
+pub fn Game.restore(take saved: SavedGame) -> Game {
+  Game { counter: Counter.restore(saved.counter), narrator: saved.narrator, shop: saved.shop }
 }
 
 pub fn welcome() -> List<Text> {

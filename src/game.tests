@@ -1,4 +1,6 @@
-import ./helpers { has_listed_word, listed_words, phrase }
+import ./customers { SavedCustomer }
+import ./helpers { has_listed_word, listed_words, phrase, ware }
+import ./wares { Ware }
 
 fn Game.say(edit self, line: Str) -> Text { @respond(Command.read(line)).join(" ") }
 
@@ -281,4 +283,49 @@ test "what's in the shop figures in the next order's story, whether or not that 
 fn between(text: Str, before: Str, after: Str) -> Text {
   (_, some(rest)) = text.cut_text(before) else panic("no {before} in: {text}")
   copy rest.cut_text(after).0
+}
+
+// Plays the step, and returns the answer.
+fn Game.play(edit self, step: Step) -> Text {
+  wish = @counter.customer()?.wish
+  match step {
+    :order(order) => @say(order.line)
+    :backward => @say(wish?.order.text() else "idea")
+    :outright => @say(wish?.ware.a() else "shop")
+    :hint => @say("hint")
+    :next => @say("next")
+  }
+}
+
+test "a game that's saved and restored before each line is the same game" (
+  seed: Int,
+  steps: Steps,
+) {
+  set_time_limit(120s)
+  var unbroken = Game.new(seed), broken = Game.new(seed)
+  for step in steps {
+    broken = Game.restore(broken.saved())
+    expect broken.counter == unbroken.counter and broken.shop.stock == unbroken.shop.stock
+    expect broken.play(step) == unbroken.play(step)
+  }
+}
+
+// The game of a player who got a nosy cook and called in the Cheshire Cat, back when the lists gave
+// the cook another trick and made a thing of "flat cab".
+fn saved_with_older_lists() -> SavedGame {
+  var game = Game.new(1)
+  game.shop.add(:ware(Ware { ..ware("nosy cook"), gag: "peering through the keyhole" }))
+  game.call_in("the Cheshire Cat")
+  var saved = game.saved()
+  :serving(cat) = saved.counter.state else panic("nobody is waiting")
+  saved.counter.state = :serving(SavedCustomer { ..cat, order: "flat cab", wish: "cat flab" })
+  saved
+}
+
+test "a customer who can't be served goes home, and the next order brings someone else" {
+  var game = Game.restore(saved_with_older_lists())
+  expect game.counter.customer() is none and game.counter.served == 0
+  expect game.say("shop").ends_with("* a nosy cook, peering through the keyhole")
+  expect game.say("flat cap").contains("Ding!") and game.counter.served == 0
+  expect game.counter.customer() is some(customer) and customer.who != "the Cheshire Cat"
 }
