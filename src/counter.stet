@@ -95,6 +95,16 @@ pub fn Counter.after_order(
   }
 }
 
+// Says what has become of the customer who was waiting when the counter was saved.
+pub fn Counter.tell_return(self, saved: SavedCounter) -> Text? {
+  :serving(expected) = saved.state else return none
+  if @customer() is some(customer) {
+    "At the counter, {customer.who} was still waiting. \"{customer.plea}\""
+  } else {
+    "While you were away, {expected.who} had gone home."
+  }
+}
+
 pub fn Counter.reminder(self) -> List<Text> {
   customer = @customer() else return []
   ["({capitalized(customer.who)} was waiting for {customer.wish.ware.a()}.)"]

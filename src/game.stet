@@ -14,6 +14,8 @@ import ./word_lists { standard }
 // The time that he needs grows with the cube of an order's length.
 const max_order_words = 100
 
+const title = "THE HATTER'S SLIPS"
+
 pub type Game { narrator: Narrator, counter: Counter, shop: Shop = Shop.new() }
 
 pub fn Game.new(seed: Int) -> Game {
@@ -28,18 +30,34 @@ pub fn Game.saved(self) -> SavedGame {
   SavedGame { narrator: @narrator, counter: @counter.saved(), shop: @shop }
 }
 
-pub fn Game.restore(take saved: SavedGame) -> Game {
+pub fn Game.restore(saved: SavedGame) -> Game {
   Game { counter: Counter.restore(saved.counter), narrator: saved.narrator, shop: saved.shop }
 }
 
 pub fn welcome() -> List<Text> {
   [
-    "THE HATTER'S SLIPS",
+    title,
     "The bell jangled as you came in, and the Hatter dropped everything he was holding. "
       + "\"Anything you like!\" he cried. \"I have a half-warmed fish to be of service. "
       + "A half-formed wish! Do order something.\"",
     "(Type an order, such as: a cozy nook. Or type help.)",
   ]
+}
+
+// Takes the welcome's place, in a game that has just been restored from `saved`.
+pub fn Game.greeting(self, saved: SavedGame) -> List<Text> {
+  var greeting: List<Text> = [
+    title,
+    "\"Welcome back!\" cried the Hatter. \"May I sew you to a sheet? Show you to a seat?\"",
+  ]
+
+  if @shop.newest_ware() is some(ware) {
+    greeting.push("Behind him, {ware.the()} {ware.was()} still {ware.gag}.")
+  }
+
+  greeting.push("(Things in the shop: {@shop.entry_count()}. Feathers: {@counter.served}.)")
+  if @counter.tell_return(saved.counter) is some(news) { greeting.push(news) }
+  greeting
 }
 
 fn help() -> List<Text> {

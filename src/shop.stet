@@ -1,5 +1,5 @@
 // Everything that has been delivered so far.
-import ./wares { Delivery }
+import ./wares { Delivery, Ware }
 
 pub type Shop { pub readonly stock: List<Delivery> = [] }
   // Nothing ever leaves the shop.
@@ -31,6 +31,14 @@ pub fn Shop.count_by_name(self, delivery: Delivery) -> Size {
 
 // Once the lists have been edited, a slip of paper may have the name of a thing. It isn't one.
 fn entry_for(delivery: Delivery) -> (Bool, Text) { (delivery is :ware(_), delivery.name()) }
+
+// Returns how many different things the listing has.
+pub fn Shop.entry_count(self) -> Size { Set.of(@stock.map(entry_for)).size }
+
+pub fn Shop.newest_ware(self) -> Ware? {
+  :ware(ware) = try @stock.last_where(kept => kept is :ware(_)) else return none
+  ware
+}
 
 // Returns a line for each different thing, from the oldest to the newest.
 pub fn Shop.listing(self) -> List<Text> {
