@@ -1,4 +1,5 @@
 // The game, from one line to the next. Commands come in, and paragraphs go out.
+import bytes { Bytes }
 import ./commands { Command }
 import ./counter { Counter, SavedCounter }
 import ./customers
@@ -25,6 +26,7 @@ pub fn Game.new(seed: Int) -> Game {
 
 // All that carries on from one visit to the next.
 pub data SavedGame { narrator: Narrator, counter: SavedCounter, shop: Shop }
+pub SavedGame is Bytes { is_saved = true }
 
 pub fn Game.saved(self) -> SavedGame {
   SavedGame { narrator: @narrator, counter: @counter.saved(), shop: @shop }

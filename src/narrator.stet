@@ -1,5 +1,6 @@
 // The telling of an order. The story is in the past tense, where a verb is the same for one cook as
 // for several. Each Text is a paragraph.
+import bytes { Bytes }
 import random { Rng }
 import ./hatter { Slipped }
 import ./phrases { Phrase }
@@ -7,6 +8,7 @@ import ./vocabulary { Vocabulary }
 import ./wares { Delivery, Ware }
 
 pub type Narrator { pub rng: Rng, turns: Map<Text, Size> = Map() }
+pub Narrator is Bytes
 
 pub fn Narrator.new(seed: Int) -> Narrator { Narrator { rng: random.new(seed) } }
 

@@ -1,9 +1,12 @@
 // Everything that has been delivered so far.
+import bytes { Bytes }
 import ./wares { Delivery, Ware }
 
 pub type Shop { pub readonly stock: List<Delivery> = [] }
   // Nothing ever leaves the shop.
   claim every method { @stock.starts_with(old @stock) }
+
+pub Shop is Bytes
 
 pub fn Shop.new() -> Shop { Shop {} }
 
