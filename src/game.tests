@@ -1,5 +1,5 @@
 import ./customers { SavedCustomer }
-import ./helpers { has_listed_word, listed_words, phrase, ware }
+import ./helpers { between, has_listed_word, listed_words, phrase, ware }
 import ./wares { Ware }
 
 fn Game.say(edit self, line: Str) -> Text { @respond(Command.read(line)).join(" ") }
@@ -278,11 +278,6 @@ test "what's in the shop figures in the next order's story, whether or not that 
   line = each(Order.all).line
   expect game.say(line).contains("bunny phone")
   expect game.say(line).contains("That made 2.")
-}
-
-fn between(text: Str, before: Str, after: Str) -> Text {
-  (_, some(rest)) = text.cut_text(before) else panic("no {before} in: {text}")
-  copy rest.cut_text(after).0
 }
 
 // Plays the step, and returns the answer.

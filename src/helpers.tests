@@ -17,3 +17,8 @@ pub const listed_words: List<Text> = [
 pub fn has_listed_word(text: Str) -> Bool {
   phrases.spellings(text).any(spelling => listed_words.has(spelling))
 }
+
+pub fn between(text: Str, before: Str, after: Str) -> Text {
+  (_, some(rest)) = text.cut_text(before) else panic("no {before} in: {text}")
+  copy rest.cut_text(after).0
+}

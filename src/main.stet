@@ -4,15 +4,17 @@ import io
 import unicode/wrapping
 import ./commands { Command }
 import ./game { Game }
+import ./shop_file { ShopFile }
 
 const text_width = 74.0
 
 // Order things from a hatter who swaps the opening sounds of your words.
 data Options {
-  seed: Int?,  // tell the same story for the same orders
+  seed: Int?,       // tell the same story for the same orders, in a new shop
+  shop: cli.File?,  // keep the shop in FILE, and carry on from there next time
 }
 
-Options is cli.Cli { seed as "--seed N" }
+Options is cli.Cli { seed as "--seed N", shop as "--shop FILE" }
 
 // The story is indented, which sets it apart from what the player types.
 fn print(paragraphs: [Text]) {
@@ -26,24 +28,51 @@ fn print(paragraphs: [Text]) {
   }
 }
 
-fn play(seed: Int) {
-  var visit = Game.new(seed), input = io.stdin()
-  print(game.welcome())
+// The shop is saved after each line if there's a file to keep it in.
+fn play(take visit: Game, take file: ShopFile?) {
+  var input = io.stdin()
   while input.read_line() is some(bytes) {
     line = bytes.utf8_lossy()
     if line.is_blank() { continue }
     command = Command.read(line)
     if command is :quit { break }
-    print(visit.respond(command))
+    answer = visit.respond(command)
+    if edit file is some(kept) { kept.save(visit.saved()) }
+    print(answer)
   }
 
-  print(visit.respond(:quit))
+  var farewell = visit.respond(:quit)
+  if file is not none { farewell.push("(Your shop is being kept for next time.)") }
+  print(farewell)
+}
+
+fn play_kept(path: Path, seed: Int) {
+  var (file, found) = ShopFile.open(path)
+  if found is some(saved) {
+    visit = Game.restore(saved)
+    print(visit.greeting(saved))
+    play(visit, file)
+  } else {
+    visit = Game.new(seed)
+    file.save(visit.saved())
+    print(game.welcome())
+    play(visit, file)
+  }
 }
 
 fn main() -> u8 {
   options = cli.read<Options>("hatter") catch e { return cli.report(e) }
-  play(options.seed else Random.below(Int.max_value())) catch e {
-    return io.report(2, "hatter: {e}")
+  seed = options.seed else Random.below(Int.max_value())
+  if options.shop is some(shop) {
+    play_kept(shop.path(), seed) catch e {
+      return match e {
+        shop_file.Trouble(trouble) => io.report(2, "hatter: {shop}: {trouble}")
+        io.Error(error) => io.report(2, "hatter: {error}")
+      }
+    }
+  } else {
+    print(game.welcome())
+    play(Game.new(seed), none) catch e { return io.report(2, "hatter: {e}") }
   }
 
   0

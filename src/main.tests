@@ -1,9 +1,11 @@
 // These tests run the real main on a simulated machine.
-import server/scenarios { run_command }
+import random
+import server/scenarios { CommandResult, read_file_bytes, run_command, write_file }
+import ./helpers { between }
 
 // Returns what a visit prints, as one line.
-fn visit(input: Str) -> Text {
-  result = run_command("--seed 1", input: input)
+fn visit(input: Str, options: Str = "--seed 1") -> Text {
+  result = run_command(options, input: input)
   expect result.exit_code == 0 and result.stderr == ""
   expect result.stdout.ends_with("\n")
   expect result.stdout.lines().all(row => row.size <= 76)
@@ -125,4 +127,129 @@ test "blank lines are skipped, and nothing is read after quit" with scenarios {
 
 test "a wrong option is refused" with scenarios {
   with_game(() => { expect run_command("--seed x").exit_code == 2 })
+}
+
+// The rest are about a shop that's kept.
+const kept = "--seed 1 --shop mia"
+const kept_remark = " (Your shop is being kept for next time.)"
+
+test "a shop that's missing or empty is new, and only the farewell says that it's kept"
+    with scenarios {
+  with_game(() => {
+    if each(false, true) { write_file("mia", "") }
+    expect visit("cozy nook\nnext\n", kept) == visit("cozy nook\nnext\n") + kept_remark
+  })
+}
+
+test "the help tells of the option" with scenarios {
+  with_game(() => { expect run_command("--help").stdout.contains("--shop FILE") })
+}
+
+test "the nosy cook is still there next time, and the third order brings the Cat" with scenarios {
+  with_game(() => {
+    _ = visit("a cozy nook\na cozy nook\nquit\n", kept)
+    second = visit("Take a shower\n", kept)
+    expect second.starts_with("THE HATTER'S SLIPS \"Welcome back!\"")
+    expect second.contains("still reading your letters. (Things in the shop: 1. Feathers: 0.)")
+    expect second.contains("Ding! In came the Cheshire Cat")
+
+    expect visit("", kept).contains(
+      "the nosy cook was still reading your letters. (Things in the shop: 2. Feathers: 0.) "
+        + "At the counter, the Cheshire Cat was still waiting. \"I keep going out through the "
+        + "wall, and it upsets people. I'd better have a cat flap.\""
+    )
+  })
+}
+
+test "a customer and their hints carry on, whatever the seed" with scenarios {
+  with_game(() => {
+    _ = visit("next\nhint", kept)
+    second = visit("Hint\nflat cap\n", "--seed 9 --shop mia")
+    expect second.contains("(Things in the shop: 0. Feathers: 0.) At the counter, the Cheshire Cat")
+    expect second.contains("One word to say is 'flat'.") and second.contains("The very thing!")
+
+    third = visit("", "--shop mia")
+    expect third.contains("(Things in the shop: 1. Feathers: 1.) \"Mind the step!\"")
+  })
+}
+
+test "eight visits of one customer each get harder, and earn the tea party" with scenarios {
+  with_game(() => {
+    var came = Set<Text>()
+    for count in 1..=8 {
+      // A copy of the shop gives the answer away.
+      write_file("peek", read_file_bytes("mia") else [])
+      peek = visit("next\nhint\nhint\nhint\n", "--seed 1 --shop peek")
+      expect peek.contains("move all three sounds") == (count > 6)
+
+      story = visit("next\n{between(peek, "just say '", "'")}\n", kept)
+      came.add(between(story, "\"The very thing!\" cried ", ", and stuck"))
+      expect came.size == count and story.contains("declared a tea party") == (count == 8)
+    }
+  })
+}
+
+// Returns the answers in a visit, without its welcome or greeting and its farewell.
+fn answers(lines: [Text], options: Str) -> List<Text> {
+  result = run_command(options, input: lines.join("\n"))
+  expect result.exit_code == 0
+  parts = result.stdout.split_text("\n\n\n").list()
+  expect parts.size == lines.size + 2
+  parts[1..parts.size - 1].map(part => copy part)
+}
+
+test "200 lines get the same answers in one visit, kept or not, and in 200" with scenarios {
+  set_time_limit(120s)
+  choices: List<Text> = [
+    "next", "next", "next", "next", "hint", "idea", "shop", "help", "please", "a cozy nook",
+    "flat cap", "take a shower", "purple elephant", "zat boo", "a dozen eggs", "rainy cozy brow",
+  ]
+  var rng = random.new(4), lines: List<Text> = ["next", "flat cap"]
+  while lines.size < 200 { lines.push(choices[rng.below(choices.size)]) }
+
+  with_game(() => {
+    unbroken = answers(lines, "--seed 1")
+    expect unbroken.any(answer => answer.contains("cousin number 1"))
+    expect answers(lines, "--seed 1 --shop whole") == unbroken
+
+    _ = answers([], kept)
+    for at, line in lines {
+      expect answers([line], "--shop mia") == [unbroken[at]]
+      if at % 5 == 0 {
+        before = read_file_bytes("mia")
+        expect answers([], "--seed 9 --shop mia") == [] and read_file_bytes("mia") == before
+      }
+    }
+  })
+}
+
+fn refusal(file: Str, why: Str) -> CommandResult {
+  CommandResult { exit_code: 2, stderr: "hatter: {file}: {why}\n" }
+}
+
+test "a file that isn't a whole shop is refused, and left as it was" with scenarios {
+  with_game(() => {
+    _ = visit("a cozy nook\nnext\n", kept)
+    var whole = read_file_bytes("mia") else panic("there's no shop")
+    half = copy whole[..whole.size / 2]
+    whole[half.size] ^= 1
+    damaged = "the shop has been cut short or damaged"
+    for (contents, why) in [
+      (copy "eggs, milk".bytes, "it isn't a shop"),
+      (half, damaged),
+      (whole, damaged),
+    ] {
+      write_file("mia", contents)
+      expect run_command(kept, input: "funny bone") == refusal("mia", why)
+      expect read_file_bytes("mia") == contents
+    }
+  })
+}
+
+test "a shop in a folder that doesn't exist is refused" with scenarios {
+  with_game(() => {
+    expect run_command("--shop shops/mia")
+      == refusal("shops/mia", "the shop can't be saved: no such file or folder")
+    expect scenarios.main_host().run_function(() => io.exists("shops")) == false
+  })
 }
