@@ -1,6 +1,8 @@
 // These tests run the real main on a simulated machine.
 import random
-import server/scenarios { CommandResult, read_file_bytes, run_command, write_file }
+import server/scenarios {
+  CommandResult, HostProcess, becomes_true, read_file_bytes, run_command, start_command, write_file,
+}
 import ./helpers { between }
 
 // Returns what a visit prints, as one line.
@@ -251,5 +253,71 @@ test "a shop in a folder that doesn't exist is refused" with scenarios {
     expect run_command("--shop shops/mia")
       == refusal("shops/mia", "the shop can't be saved: no such file or folder")
     expect scenarios.main_host().run_function(() => io.exists("shops")) == false
+  })
+}
+
+// Starts a game that stays open, and waits for the answer to a line.
+fn start_game(options: Str, line: Str, answer: Str) -> HostProcess {
+  player = start_command(options)
+  player.type_text("{line}\n")
+  expect becomes_true(1s, () => player.stdout().contains(answer))
+  player
+}
+
+test "one game has a shop at a time, until it's killed, and other shops stay free" with scenarios {
+  with_game(() => {
+    in_use = refusal("mia", "another game has this shop open")
+    first = start_game(kept, "funny bone", "[b]unny [ph]one")
+    expect run_command(kept, input: "cozy nook") == in_use
+    first.signal(:kill)
+    _ = first.wait_for_exit(1s)
+
+    _second = start_game(kept, "shop", "* a bunny phone")
+    before = read_file_bytes("mia")
+    expect run_command(kept, input: "cozy nook") == in_use and read_file_bytes("mia") == before
+    expect visit("cozy nook", "--shop {each("leo", "mia.lock")}").contains("nosy cook")
+  })
+}
+
+test "games that start at once lose none of each other's deliveries" with scenarios {
+  with_game(() => {
+    if each(false, true) { _ = visit("", kept) }
+    var players = List<HostProcess>()
+    simulate(only: [:slow], () => {
+      for _ in 0..3 {
+        players.push(start_command(kept, piped_input: "cozy nook\ncozy nook\n"))
+      }
+
+      for player in players { _ = player.wait_for_exit(1h) }
+    })
+
+    played = players.count(player => player.exit_code() == 0)
+    expect played > 0
+    expect players.all(
+      player => player.exit_code() == 0 or (player.exit_code() == 2 and player.stdout() == "")
+    )
+    expect visit("shop", kept).contains("(ordered {2 * played} times)")
+  })
+}
+
+test "a file that's removed during a game is put back" with scenarios {
+  with_game(() => {
+    player = start_game(kept, "funny bone", "[b]unny [ph]one")
+    scenarios.remove_file("mia")
+    player.type_text("cozy nook\nquit\n")
+    expect player.wait_for_exit(1s) == 0
+    expect visit("", kept).contains("(Things in the shop: 2.")
+  })
+}
+
+test "but a shop that has taken its place is left alone" with scenarios {
+  with_game(() => {
+    player = start_game(kept, "funny bone", "[b]unny [ph]one")
+    scenarios.remove_file("mia")
+    _ = visit("flat cap", kept)
+    before = read_file_bytes("mia")
+    player.type_text("cozy nook\n")
+    expect player.wait_for_exit(1s) == 2 and not player.stdout().contains("nosy cook")
+    expect read_file_bytes("mia") == before
   })
 }

@@ -1,10 +1,21 @@
-// The file that a shop is kept in.
+// The file that a shop is kept in, which one game has open at a time.
+//
+// The lock is on the file itself, so it covers every path that leads there, and nothing is left
+// beside it. But a save puts a new file in the old one's place. So the new one is locked before it
+// gets the name, and a game only ever replaces the file that it has locked.
+import file_changes { SaveOptions }
+import file_details
 import io
-import system { FsError }
+import system { Disk, FsError, OpenFile }
 import ./game { SavedGame }
 import ./shop_format { Unreadable }
 
-pub type Trouble = cant_open(FsError) | unreadable(Unreadable) | cant_save(FsError)
+pub type Trouble =
+  | cant_open(FsError)
+  | unreadable(Unreadable)
+  | cant_save(FsError)
+  | in_use
+  | replaced
 
 pub Trouble is Shown {
   fn text(self) -> LogLine {
@@ -12,25 +23,43 @@ pub Trouble is Shown {
       :cant_open(reason) => "the shop can't be opened: {reason}"
       :unreadable(reason) => reason.text
       :cant_save(reason) => "the shop can't be saved: {reason}"
+      :in_use => "another game has this shop open"
+      :replaced => "another game or program has taken over this file"
     }
   }
 }
 
-pub type ShopFile { path: Path, contents: List<u8> }
+pub type ShopFile {
+  path: Path,
+  locked: io.File? = none,  // It's none until a missing file has been saved.
+  contents: List<u8> = [],
+}
 
 // Returns the game that the file holds too, which is none if it's missing or empty.
 pub fn ShopFile.open(path: Path) -> (ShopFile, SavedGame?) fails Trouble {
-  contents = io.read(path) catch e {
-    if e.reason is not :missing { fail Trouble.cant_open(e.reason) }
-    []
+  var file = ShopFile { path }
+  file.lock_and_read() catch io.Error(error) {
+    if error.reason is not :missing { fail Trouble.cant_open(error.reason) }
   }
 
-  var file = ShopFile { path, contents }
   if file.contents.is_empty() { return (file, none) }
 
   saved = shop_format.decode(file.contents) catch reason { fail Trouble.unreadable(reason) }
   file.replace(copy file.contents)  // This shows at once whether the shop can be saved.
   (file, saved)
+}
+
+fn ShopFile.lock_and_read(edit self) {
+  file = open_locked(@path, create: false)
+
+  // A file of some other kind may be far too large to read.
+  if file.read_exact(0, shop_format.signature.size) is some(start)
+      and start != shop_format.signature.bytes {
+    fail Trouble.unreadable(:not_a_shop)
+  }
+
+  @contents = file.read_all()
+  @locked = file
 }
 
 pub fn ShopFile.save(edit self, saved: SavedGame) fails Trouble {
@@ -39,6 +68,61 @@ pub fn ShopFile.save(edit self, saved: SavedGame) fails Trouble {
 }
 
 fn ShopFile.replace(edit self, take contents: List<u8>) fails Trouble {
-  io.save(@path, contents) catch e { fail Trouble.cant_save(e.reason) }
+  @write(contents) catch io.Error(error) { fail Trouble.cant_save(error.reason) }
   @contents = contents
+}
+
+fn ShopFile.write(edit self, contents: [u8]) {
+  // A missing file starts out empty, so that there's something to lock.
+  is_missing = not io.exists(@path)
+  if is_missing {
+    made = open_locked(@path, create: true)
+    if made.size() > 0 { fail Trouble.replaced }
+    @locked = made
+  }
+
+  if not @has_lock() { fail Trouble.replaced }
+
+  target = file_details.resolve_link(@path)
+  @locked = save_locked(target, contents) catch e {
+    if is_missing { io.remove(target) }
+    fail e
+  }
+}
+
+// Says whether the path still leads to the file that this game has locked.
+fn ShopFile.has_lock(self) -> Bool {
+  @locked is some(file) and io.stat(@path) is some(found) and file.stat().is_same_file(found)
+}
+
+fn open_locked(path: Path, create: Bool) -> io.File {
+  file = io.open_to_write(path, create, durable: false)
+  if file.stat().kind is not :file { fail file.error(:not_file) }
+  lock(file.handle, :exclusive)
+  file
+}
+
+// Saves as `io.save` does, and returns the new file.
+fn save_locked(path: Path, contents: [u8]) -> io.File {
+  file_details.with_parent(path, (folder, name) => {
+    file_changes.with_uncommitted_file_in(folder, name, SaveOptions {}, pending => {
+      lock(pending.file, :shared)
+      pending.file.write_at(0, contents) catch reason { fail folder.error(name, reason) }
+      pending.commit()
+
+      // The pending file is about to be closed, so a second handle has to share its lock.
+      file = folder.open(name)
+      lock(file.handle, :shared)
+      file
+    })
+  })
+}
+
+// A game that's opening the shop asks for an exclusive lock, so either kind keeps it out.
+fn lock(file: OpenFile, kind: system.Lock) fails Trouble {
+  match Disk.lock(file, 0, 1, kind) {
+    :done => {}
+    :failed(:busy) => fail Trouble.in_use
+    :failed(reason) => fail Trouble.cant_save(reason)
+  }
 }
