@@ -4,6 +4,7 @@ import server/scenarios {
   CommandResult, HostProcess, becomes_true, read_file_bytes, run_command, start_command, write_file,
 }
 import ./helpers { between }
+import ./shop_format
 
 // Returns what a visit prints, as one line.
 fn visit(input: Str, options: Str = "--seed 1") -> Text {
@@ -319,5 +320,51 @@ test "but a shop that has taken its place is left alone" with scenarios {
     player.type_text("cozy nook\n")
     expect player.wait_for_exit(1s) == 2 and not player.stdout().contains("nosy cook")
     expect read_file_bytes("mia") == before
+  })
+}
+
+test "a shop that can't be saved is refused before the welcome, and left as it was" with scenarios {
+  with_game(() => {
+    match each("missing", "empty", "kept") {
+      "empty" => write_file("mia", "")
+      "kept" => _ = visit("funny bone", kept)
+      else => {}
+    }
+
+    before = read_file_bytes("mia")
+    scenarios.main_host().edit_disk(disk => disk.free_bytes = 0)
+    expect run_command(kept) == refusal("mia", "the shop can't be saved: the disk is full")
+    expect read_file_bytes("mia") == before
+  })
+}
+
+test "a line that can't be saved gets no answer, but one that changes nothing does" with scenarios {
+  with_game(() => {
+    player = start_game(kept, "funny bone", "[b]unny [ph]one")
+    before = read_file_bytes("mia")
+    scenarios.main_host().edit_disk(disk => disk.free_bytes = 0)
+    player.type_text("shop\n{each("cozy nook", "next", "idea")}\n")
+    expect player.wait_for_exit(1s) == 2
+    expect player.stderr() == "hatter: mia: the shop can't be saved: the disk is full\n"
+    expect player.stdout().ends_with("* a bunny phone, quite plainly half bunny\n\n")
+    expect read_file_bytes("mia") == before
+  })
+}
+
+test "whatever fails, the shop opens as it was after the last answer or the next" with scenarios {
+  set_time_limit(120s)
+  lines: List<Text> = ["funny bone", "next"]
+  var unbroken = Game.new(1), stages = List<List<u8>>()
+  stages.push(shop_format.encode(unbroken.saved()))
+  for line in lines {
+    _ = unbroken.respond(Command.read(line))
+    stages.push(shop_format.encode(unbroken.saved()))
+  }
+
+  with_game(() => {
+    result = simulate(() => run_command(kept, input: lines.join("\n")))
+    seen = ["[b]unny", "Ding!"].count(sign => result.stdout.contains(sign))
+    _ = visit("", kept)
+    expect read_file_bytes("mia") is some(contents) and stages[seen..].first_items(2).has(contents)
   })
 }
