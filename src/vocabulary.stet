@@ -33,7 +33,11 @@ pub type Vocabulary {
   pub readonly words: Set<Word>,
   pub readonly sounds: Set<Sound>,
   by_spelling: Map<Text, Word>,
+  by_sound: Map<Sound, List<Word>>,
 }
+  claim every word: Word, sound: Sound {
+    (@by_sound.get(sound) else []).has(word) == (@words.has(word) and word.sound == sound)
+  }
   claim every sound: Sound {
     @sounds.has(sound) == any word in @words { word.sound == sound }
   }
@@ -41,7 +45,8 @@ pub type Vocabulary {
 pub fn Vocabulary.new(words: [Word]) -> Vocabulary {
   sounds = Set.of(words.map(word => word.sound))
   by_spelling = Map.of(words, word => (word.spelling, word))
-  Vocabulary { words: Set.of(words), sounds, by_spelling }
+  by_sound = words.group_by(word => word.sound)
+  Vocabulary { words: Set.of(words), sounds, by_spelling, by_sound }
 }
 
 pub fn Vocabulary.find(self, spelling: Str) -> Word? { @by_spelling.get(spelling) }
@@ -52,7 +57,7 @@ pub fn Vocabulary.homophones(self, sound: Sound) -> List<Word> {
     result.has(word) == (@words.has(word) and word.sound == sound)
   }
 
-  @words.filter(word => word.sound == sound).keys()
+  @by_sound.get(sound) else []
 }
 
 // Returns the word that he knows by this spelling, or else a stranger, whose sound is a guess.
