@@ -29,7 +29,7 @@ pub data SavedGame { narrator: Narrator, counter: SavedCounter, shop: Shop }
 pub SavedGame is Bytes { is_saved = true }
 
 pub fn Game.saved(self) -> SavedGame {
-  SavedGame { narrator: @narrator, counter: @counter.saved(), shop: @shop }
+  SavedGame { narrator: @narrator, counter: @counter.saved(), shop: @shop.saved() }
 }
 
 pub fn Game.restore(saved: SavedGame) -> Game {

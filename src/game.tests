@@ -300,7 +300,7 @@ test "a game that's saved and restored before each line is the same game" (
   var unbroken = Game.new(seed), broken = Game.new(seed)
   for step in steps {
     broken = Game.restore(broken.saved())
-    expect broken.counter == unbroken.counter and broken.shop.stock == unbroken.shop.stock
+    expect broken.counter == unbroken.counter and broken.shop.listing() == unbroken.shop.listing()
     expect broken.play(step) == unbroken.play(step)
   }
 }

@@ -16,6 +16,8 @@ pub fn Shop.add(edit self, take delivery: Delivery) {
   @stock.push(delivery)
 }
 
+pub fn Shop.saved(self) -> Shop { Shop { stock: @stock.map(kept => kept.without_words()) } }
+
 // It goes by the name, since a thing that came before the lists were edited may differ in all else.
 pub spec fn Shop.holds(self, name: Str) -> Bool {
   any kept in @stock { kept is :ware(ware) and ware.name == name }

@@ -140,6 +140,11 @@ pub fn Delivery.name(self) -> Text {
   }
 }
 
+// Only a customer's wish has any use for a ware's words, and they're most of its size.
+pub fn Delivery.without_words(self) -> Delivery {
+  if self is :ware(ware) { :ware(Ware { ..ware, words: [] }) } else { self }
+}
+
 pub fn Delivery.text(self) -> Text {
   match self {
     :ware(ware) => ware.a()
