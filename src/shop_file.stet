@@ -74,7 +74,7 @@ fn ShopFile.replace(edit self, take contents: List<u8>) fails Trouble {
 
 fn ShopFile.write(edit self, contents: [u8]) {
   // A missing file starts out empty, so that there's something to lock.
-  is_missing = not io.exists(@path)
+  is_missing = io.stat(@path) is none
   if is_missing {
     made = open_locked(@path, create: true)
     if made.size() > 0 { fail Trouble.replaced }

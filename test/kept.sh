@@ -64,6 +64,12 @@ for delay in 0.01 0.02 0.03 0.05 0.08 0.13; do
   grep -qE "ordered ($seen|$((seen + 1))) times" out || fail "$seen were seen, but: $(cat out)"
 done
 
+# A link may lead to a shop that hasn't been made yet.
+ln -s ann new_link
+echo 'funny bone' | "$PROGRAM" --shop new_link > out
+echo shop | "$PROGRAM" --shop ann > out
+expect_text '* a bunny phone'
+
 # These can't hold a shop.
 mkfifo pipe
 for name in shops pipe /dev/null nowhere/mia; do expect_refusal "$name"; done
