@@ -36,14 +36,14 @@ pub fn Counter.saved(self) -> SavedCounter {
 }
 
 // A customer who can no longer be served goes home, and the next order brings someone else.
-pub fn Counter.restore(saved: SavedCounter) -> Counter {
+pub fn Counter.restore(saved: SavedCounter, listed: [Customer]) -> Counter {
   state: State = match saved.state {
     :quiet(orders_left) => :quiet(orders_left)
     :serving(expected) if Customer.restore(expected) is some(customer) => :serving(customer)
     :serving(_) => :quiet(orders_between_customers)
   }
 
-  street = Street.restore(saved.street)
+  street = Street.restore(saved.street, listed)
   Counter { street, state, hints_given: saved.hints_given, served: saved.served }
 }
 

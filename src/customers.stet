@@ -86,16 +86,22 @@ pub fn Customer.saved(self) -> SavedCustomer {
   }
 }
 
+pub spec fn Customer.is_as(self, saved: SavedCustomer) -> Bool {
+  @who == saved.who and @plea == saved.plea and @wish.ware.name == saved.wish
+}
+
 // Tries the order again on today's lists. It's none if that no longer gets the customer their wish,
 // or may no longer be proposed.
 pub fn Customer.restore(saved: SavedCustomer) -> Customer? {
+  claim if result is some(customer) { customer.is_as(saved) }
+
   wish = Wish.checked(Phrase.read(phrases.spellings(saved.order), standard)) catch _ { return none }
   if wish.ware.name != saved.wish { return none }
   Customer { level: saved.level, who: saved.who, plea: saved.plea, wish }
 }
 
 // They're read as the program is built, so a mistake in the list stops the build.
-const regulars: List<Customer> = read_customers(customers_file)
+pub const regulars: List<Customer> = read_customers(customers_file)
 
 fn read_customers(file: [u8]) -> List<Customer> {
   customers = word_lists.entries(file).map(line => read_customer(line))
@@ -118,34 +124,33 @@ fn read_customer(line: Str) -> Customer {
 }
 
 pub type Street {
-  waiting: List<Customer>,  // The regulars who haven't come in yet.
-  been: Set<Text> = Set(),  // Everyone who has, by name.
+  line: List<Customer>,     // All of the regulars, shuffled.
+  been: Set<Text> = Set(),  // Everyone who has come in, by name.
   passers_by: Size = 0,     // How many of the made-up names are known to be taken.
 }
 
 // The regulars are saved by name alone, since their list may have been edited by the next visit.
-pub data SavedStreet { waiting: List<Text>, been: Set<Text>, passers_by: Size }
+pub data SavedStreet { line: List<Text>, been: Set<Text>, passers_by: Size }
 
 pub fn Street.new(edit rng: Rng) -> Street {
-  var waiting = copy regulars
-  rng.shuffle(edit waiting)
-  Street { waiting }
+  var line = copy regulars
+  rng.shuffle(edit line)
+  Street { line }
 }
 
 pub fn Street.saved(self) -> SavedStreet {
-  SavedStreet {
-    waiting: @waiting.map(customer => customer.who),
-    been: @been,
-    passers_by: @passers_by,
-  }
+  claim result.been == @been
+
+  SavedStreet { line: @line.map(customer => customer.who), been: @been, passers_by: @passers_by }
 }
 
 // The regulars keep their places in line, and any who are new to the list join the end of it.
-pub fn Street.restore(saved: SavedStreet) -> Street {
-  waiting = regulars
-    .filter(customer => not saved.been.has(customer.who))
-    .sorted_by(customer => saved.waiting.find(customer.who) else saved.waiting.size)
-  Street { waiting, been: saved.been, passers_by: saved.passers_by }
+pub fn Street.restore(saved: SavedStreet, listed: [Customer] = regulars) -> Street {
+  claim result.been == saved.been
+  claim every customer: Customer { result.line.has(customer) == listed.has(customer) }
+
+  line = listed.sorted_by(customer => saved.line.find(customer.who) else saved.line.size)
+  Street { line, been: saved.been, passers_by: saved.passers_by }
 }
 
 // Returns the regular who is nearest to this level, or a passer-by once they've all been. Nobody
@@ -153,19 +158,37 @@ pub fn Street.restore(saved: SavedStreet) -> Street {
 pub fn Street.next(edit self, level: Level, shop: Shop, edit rng: Rng) -> Customer? {
   claim if result is some(customer) { not shop.holds(customer.wish.ware.name) }
 
+  // Nobody comes twice, and nobody who has been is forgotten.
+  claim if result is some(customer) {
+    not (old @been).has(customer.who) and @been.has(customer.who)
+  }
+
+  claim every who in old @been { @been.has(who) }
+
+  // No passer-by comes while a regular could.
+  claim every regular in old @line {
+    if not (old @been).has(regular.who) and not shop.holds(regular.wish.ware.name) {
+      result is some(customer) and (old @line).has(customer)
+    }
+  }
+
   customer = try (@next_regular(level, shop) else @next_passer_by(shop, edit rng))
   @been.add(customer.who)
   customer
 }
 
-fn Street.next_regular(edit self, level: Level, shop: Shop) -> Customer? {
-  wanting = @waiting.filter(customer => not shop.has_ware(customer.wish.ware.name))
-  nearest = try wanting.min_by(customer => (customer.level - level).abs())
-  @waiting.retain(customer => customer.who != nearest.who)
-  nearest
+fn Street.next_regular(self, level: Level, shop: Shop) -> Customer? {
+  @line
+    .filter(customer => not @been.has(customer.who) and not shop.has_ware(customer.wish.ware.name))
+    .min_by(customer => (customer.level - level).abs())
 }
 
 fn Street.next_passer_by(edit self, shop: Shop, edit rng: Rng) -> Customer? {
+  claim @been == old @been
+  claim if result is some(customer) {
+    not @been.has(customer.who) and not shop.holds(customer.wish.ware.name)
+  }
+
   while @been.has(passer_by_name(@passers_by)) { @passers_by += 1 }
   passer_by(passer_by_name(@passers_by), shop, edit rng)
 }

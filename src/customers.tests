@@ -121,7 +121,7 @@ test "a street is restored just as it was saved" {
 
 // A street as it was saved when the list had these regulars, after this many customers.
 fn saved_after(count: Size, listed: [Customer]) -> SavedStreet {
-  var street = Street { waiting: listed }
+  var street = Street { line: listed }
   _ = street.names(count)
   street.saved()
 }
@@ -145,7 +145,7 @@ test "a regular who has been doesn't come again with another wish" {
 }
 
 test "no passer-by has the name of a regular who has been" {
-  var street = Street { waiting: [Customer { ..regulars[0], who: "the Gryphon" }] }
+  var street = Street { line: [Customer { ..regulars[0], who: "the Gryphon" }] }
   expect street.names(3) == ["the Gryphon", "the Bishop", "the Carpenter"]
 }
 

@@ -2,7 +2,7 @@
 import bytes { Bytes }
 import ./commands { Command }
 import ./counter { Counter, SavedCounter }
-import ./customers
+import ./customers { Customer }
 import ./hatter
 import ./ideas
 import ./jokes
@@ -29,11 +29,41 @@ pub data SavedGame { narrator: Narrator, counter: SavedCounter, shop: Shop }
 pub SavedGame is Bytes { is_saved = true }
 
 pub fn Game.saved(self) -> SavedGame {
+  claim result.counter.served == @counter.served and identical(result.narrator, @narrator)
+  claim if @counter.customer() is some(customer) {
+    result.counter.state is :serving(expected) and customer.is_as(expected)
+  } else {
+    result.counter.state is :quiet(_)
+  }
+
+  // Each delivery is saved in its place, and a thing with its name and its trick.
+  claim result.shop.stock.size == @shop.stock.size
+  claim every at, delivery in @shop.stock {
+    match delivery {
+      :ware(ware) =>
+        result.shop.stock[at] is :ware(kept) and kept.name == ware.name and kept.gag == ware.gag
+      :note(_) => result.shop.stock[at] == delivery
+    }
+  }
+
   SavedGame { narrator: @narrator, counter: @counter.saved(), shop: @shop.saved() }
 }
 
-pub fn Game.restore(saved: SavedGame) -> Game {
-  Game { counter: Counter.restore(saved.counter), narrator: saved.narrator, shop: saved.shop }
+// Whatever the lists have become, the shop and the feathers are as they were saved. Nobody is
+// waiting but the customer who was, with the same plea and wish. The list of customers is a
+// parameter because the prover would otherwise try to work it out, which takes far too long.
+pub fn Game.restore(saved: SavedGame, listed: [Customer] = customers.regulars) -> Game {
+  claim result.shop.stock == saved.shop.stock and result.counter.served == saved.counter.served
+  claim identical(result.narrator, saved.narrator)
+  claim if result.counter.customer() is some(customer) {
+    saved.counter.state is :serving(expected) and customer.is_as(expected)
+  }
+
+  Game {
+    counter: Counter.restore(saved.counter, listed),
+    narrator: saved.narrator,
+    shop: saved.shop,
+  }
 }
 
 pub fn welcome() -> List<Text> {

@@ -1,5 +1,6 @@
 import ./customers { SavedCustomer }
 import ./helpers { between, has_listed_word, listed_words, phrase, ware }
+import ./shop_format
 import ./wares { Ware }
 
 fn Game.say(edit self, line: Str) -> Text { @respond(Command.read(line)).join(" ") }
@@ -299,7 +300,7 @@ test "a game that's saved and restored before each line is the same game" (
   set_time_limit(120s)
   var unbroken = Game.new(seed), broken = Game.new(seed)
   for step in steps {
-    broken = Game.restore(broken.saved())
+    broken = Game.restore(shop_format.decode(shop_format.encode(broken.saved())))
     expect broken.counter == unbroken.counter and broken.shop.listing() == unbroken.shop.listing()
     expect broken.play(step) == unbroken.play(step)
   }
@@ -371,4 +372,23 @@ test "after the lists are edited, the greeting has the old trick, and says who h
     "(Things in the shop: 1. Feathers: 0.)",
     "While you were away, the Cheshire Cat had gone home.",
   ]
+}
+
+test "the Bishop waits on, and a customer who was added comes before the Gryphon" {
+  var game = Game.new(1)
+  game.call_in("the Bishop")
+  cook = SavedCustomer {
+    level: 1,
+    who: "the Cook",
+    plea: "That!",
+    order: "cozy nook",
+    wish: "nosy cook",
+  }
+
+  added = Customer.restore(cook) else panic("the Cook can't be served")
+
+  game = Game.restore(game.saved(), customers.regulars + [added])
+  expect game.counter.customer()?.who == "the Bishop"
+  expect game.say("next").contains("In came the Cook")
+  expect game.say("next").contains("In came the Gryphon")
 }

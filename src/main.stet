@@ -28,7 +28,18 @@ fn print(paragraphs: [Text]) {
   }
 }
 
-// The shop is saved after each line if there's a file to keep it in.
+// The shop is saved first if there's a file to keep it in, since the player may close the window as
+// soon as they see the answer.
+fn answer(command: Command, edit visit: Game, edit file: ShopFile?) {
+  claim before Console.print(_) { old file is none or ShopFile.save returned _ }
+  claim before ShopFile.save(_, saved) { last Game.saved returned made and identical(made, saved) }
+  claim before Game.saved(_) { Game.respond returned _ }
+
+  paragraphs = visit.respond(command)
+  if edit file is some(kept) { kept.save(visit.saved()) }
+  print(paragraphs)
+}
+
 fn play(take visit: Game, take file: ShopFile?) {
   var input = io.stdin()
   while input.read_line() is some(bytes) {
@@ -36,9 +47,7 @@ fn play(take visit: Game, take file: ShopFile?) {
     if line.is_blank() { continue }
     command = Command.read(line)
     if command is :quit { break }
-    answer = visit.respond(command)
-    if edit file is some(kept) { kept.save(visit.saved()) }
-    print(answer)
+    answer(command, edit visit, edit file)
   }
 
   var farewell = visit.respond(:quit)
