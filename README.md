@@ -42,6 +42,21 @@ He knows about 3,500 words, and the plurals of those that name things, in an Ame
 
 He guesses at the sound of any other word, and can't tell a good guess from a bad one. So a swap is real only if it gives a different opening to every word that he doesn't know. "Cosy nook" slips, but "cosy funny bone" doesn't, although "cozy funny bone" does.
 
+## Keeping the shop
+
+    tmp/main --shop mia.shop
+
+This keeps the shop in a file, so each player can have their own. If the file is missing or empty, a new shop opens. Otherwise the Hatter welcomes you back, and everything carries on: the things, the feathers, the customers, their hints and the run of the story. `--seed` only counts for a new shop. Without `--shop`, nothing is saved.
+
+Each line is saved before it's answered, so it's safe to close the window. The game says why on standard error, leaves the file as it was, and exits with status 2 if:
+- the file can't be read, isn't a shop, or has been cut short or damaged
+- another game has that shop open
+- the shop can't be saved, as when you may not write the file or its folder
+
+A disk that fails in the very last step of a save may have kept the line that got no answer. A game that's killed during a save may leave a hidden file beside the shop, which the next visit clears away.
+
+You can edit words/ and build again. What was delivered keeps its name and its trick, and nobody comes in wanting a thing of that name. A waiting customer goes home if their order no longer gets their wish, or fails the checks below. Customers are told apart by name: one who has been doesn't come again, one whom you add comes before any more made-up ones, and one whom you remove never arrives.
+
 ## Words that the game won't propose
 These are off limits to the game's own ideas: balls, crack, cracks, hump, humps, jugs, knob, knobs, muff, muffs, nuts. None is in an order that the Dormouse suggests, in what that order slips to, in any customer's wish, or in the order that the hints give for it.
 
@@ -66,11 +81,17 @@ These hold for every command of a visit.
 - Ordering more than 100 words, or nothing but little words, changes nothing at all.
 - A customer is served when he delivers the thing that they wished for, and by nothing else. They wait until then, unless `next` sends them away.
 - The order that a wish was made from always serves its customer. Asking outright never does, nor does any order that sounds the same as the wish. This rests on the checks below.
-- No customer comes in wanting what the shop already has.
+- No customer comes in wanting a thing with the name of one that the shop already has.
+- In picking a customer, the game never takes one whose name it has down as having been, and puts down the one that it takes. It takes no made-up one while a written one could come.
 - An order that's picked for the Dormouse to suggest or for a made-up customer slips to a thing that the shop doesn't have. No word that's off limits is in it, or in what it slips to, and neither has a number before anything but a plural.
 
+These hold for a kept shop. They stop at the record that's saved, so writing it to the file and reading it back are only tested.
+- The record has every delivery in its place, each thing with its name and its trick, along with the feathers and whoever is waiting. A game that's restored from it has those deliveries and feathers, whatever the lists have become.
+- If anyone is waiting in a restored game, it's the customer who was, with the same plea and a wish of the same name. The claims above hold for that game too, so the order that their wish is made from serves them.
+- An order or any other command but `quit` is only answered after a record of the game has been made and handed to the file without an error.
+
 ## What's checked as each wish is made
-A customer's order has to slip to something that he can deliver, and have only sounds that he knows. Neither the order nor the wish may have a word that's off limits, or a number before anything but a plural. The customers in words/customers.txt are checked as the program is built, and one that fails stops the build. The made-up ones who follow are checked as they come in.
+A customer's order has to slip to something that he can deliver, and have only sounds that he knows. Neither the order nor the wish may have a word that's off limits, or a number before anything but a plural. The customers in words/customers.txt are checked as the program is built, and one that fails stops the build. The made-up ones who follow are checked as they come in, and a waiting customer is checked again when a kept shop opens.
 
 ## What's only tested
 - Reading a line into words, and guessing the sound of an unknown word. So it's only tested that a word which keeps its opening is spelled as you typed it.
@@ -80,7 +101,11 @@ A customer's order has to slip to something that he can deliver, and have only s
 - That a written customer's plea names their wish, and that neither it nor their name has a word that's off limits.
 - That manners make no difference to an order or a command. That's tested for every form, and for generated mixes of them.
 - Which of two equally good spellings he takes. His whole answer is compared with a slow model's.
-- When customers come, how hard they are, that none comes twice, and the tea parties.
+- When customers come, how hard they are, that none comes twice from one visit to the next, and the tea parties.
+- That stopping and coming back changes no answer, and sends nobody home unless the lists have changed. That's tested with generated games that are saved and read back before every line.
+- The greeting, and the file: that damage is refused, that one game has it at a time, and that a kill, a power cut or a failing disk loses nothing that was seen.
+- That a shop of 5,000 deliveries opens and answers an order within half a second.
+- What editing the lists does to a kept shop. slow/edited_lists.sh tries it on real builds, and is run by hand.
 - That the Dormouse has an idea at all, and that it keeps one of the player's words.
 - That the code's lists of numbers and of words that are off limits are the ones above, and that a number before a plural is let through.
 - The word lists, which were written by hand. Tests check the form of each pronunciation, a sample of the sounds and kinds, that each thing has its plural, and that a list of rude words and their plurals is absent.
