@@ -3,6 +3,7 @@
 ## Open questions about the spec
 - **Is a customer who has gone home told of once, or until the player types something?** Here the greeting changes nothing, not even that. So after a visit with no lines but `quit`, the next greeting says it again, or has them waiting if the lists were put back.
 - **Is a slip of paper "a thing of that name"?** Here it isn't. If "cat flap" was pinned up before he could deliver one, a customer may still want a cat flap, and `shop` then lists the slip and the thing apart.
+- **Does a suggestion outlast an edit to the lists that makes it unfit?** Here it doesn't. Only an order or another suggestion is meant to end one, but rules 8 and 10 come first. So if a kept shop's suggestion would now break either, none stands. Any other still does, even if it now slips to something else or not at all.
 
 ## Rules that must always hold
 1. A slip moves only opening sounds. None is added or lost, and the rest of each word stays as it was.
@@ -18,6 +19,8 @@
 11. Stopping and coming back changes nothing. With the same lists and seed, my lines get the answers that one unbroken visit would give, apart from the greetings and farewells.
 12. A customer who is waiting when I come back can still be served by the order that the hints give.
 13. If the game is killed, a kept shop opens as it was either before the last line or after it. A file that's refused is left as it was.
+14. Saying yes gets exactly the answer that typing the suggestion would, and so does every line after it.
+15. A yes with no suggestion standing changes nothing.
 
 ## Other rules
 - Little words never trade. "A", "the", "of", "and" and their kind stay put, so that a pack of lies becomes a lack of pies, and a cat in a hat never becomes "at kin a hat".
@@ -39,10 +42,14 @@
 - A describing word scores 5. A thing that describes another, as in "bunny phone", scores half of its own score, rounded up, or 1 if it's plural. A word before a lone "and" or "or" may name or describe, whichever scores more. A word that makes no sense where it stands scores 0.
 - Of equal slips, he takes the leftmost trade, and a hop last. Trades that start at the same word go by their second. Hops go from left to right too, with the one that passes sounds rightward first. The same order always gets the same slip.
 - A line is a command only if that's all that is left once its manners are dropped, so "a hint of mint" is an order. "Hello" or "hi" gives help only when it's alone on its line.
-- Commands have other names: "look", "look around" and "inventory" for `shop`, "ideas" and "an idea" for `idea`, "a hint" for `hint`, "skip" and "customer" for `next`, "?" for `help`, and "exit", "bye" and "goodbye" for `quit`.
+- Commands have other names: "look", "look around" and "inventory" for `shop`, "ideas" and "an idea" for `idea`, "ok" and "okay" for `yes`, "a hint" for `hint`, "skip" and "customer" for `next`, "?" for `help`, and "exit", "bye" and "goodbye" for `quit`.
 - Any other line with nothing but manners gets "Yes, but a WHAT?", and adds nothing to the shop. A question mark that touches a word is only punctuation, so that goes for "please?", while "?, please" gives help.
 - Every "thanks" and "thank you" at the end of a line is dropped, however many there are.
 - The Dormouse's suggestion keeps one of the player's last two words if it can, but never one that's off limits.
+- A suggestion is any "Try asking for" of the Dormouse's: from `idea`, from `hint` with nobody waiting, or after an order that was got right. It stands until the player orders something, by `yes` or by typing, or until he makes another or says that he has run out of ideas. A line that orders nothing or is too long doesn't end it, nor does any other command.
+- Help with a customer isn't a suggestion, so `yes` never takes the order from a hint. But if the suggestion happens to get a customer's wish, `yes` serves them, as typing it would.
+- With no suggestion standing, `yes` gets "Yes, but a WHAT?".
+- A suggestion still stands on the next visit to a kept shop, although the greeting doesn't repeat it. None stands in a shop that was last saved before there was a `yes`.
 - The first customer comes after three orders, and each later one an order after the last was served. Nobody wants a thing with the name of one that the shop already has, and the Dormouse doesn't suggest one.
 - Customers get harder after every second one that is served, and start over from the easiest after each tea party. Made-up ones always want two words.
 - A customer waits for ever. One who is sent away by `next` gives the answer, and doesn't come back. Once the written customers have all been, five made-up ones follow, and then their numbered cousins.
