@@ -1,7 +1,7 @@
 // What the player means by a line.
 import ./phrases
 
-pub type Command = order(List<Text>) | shop | idea | hint | next | help | quit
+pub type Command = order(List<Text>) | shop | idea | yes | hint | next | help | quit
 
 // Each form is a list of words.
 const leading_manners: List<List<Text>> = forms(["hello|hi"])
@@ -31,6 +31,7 @@ pub fn Command.read(line: Str) -> Command {
   match meant.join(" ")[..] {
     "shop" | "look" | "look around" | "inventory" => :shop
     "idea" | "ideas" | "an idea" => :idea
+    "yes" | "ok" | "okay" => :yes
     "next" | "skip" | "customer" => :next
     "hint" | "a hint" => :hint
     "help" => :help
@@ -39,6 +40,9 @@ pub fn Command.read(line: Str) -> Command {
     else => :order(meant)
   }
 }
+
+// Returns the words that typing this line would order.
+pub fn words_ordered(line: Str) -> List<Text> { without_manners(phrases.spellings(line)) }
 
 // True of "?, please", and not of "please?", where the mark is only punctuation.
 fn has_lone_question_mark(line: Str) -> Bool {

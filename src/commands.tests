@@ -102,6 +102,9 @@ const names: List<(Text, Command)> = [
   ("idea", :idea),
   ("ideas", :idea),
   ("an idea", :idea),
+  ("yes", :yes),
+  ("ok", :yes),
+  ("okay", :yes),
   ("hint", :hint),
   ("a hint", :hint),
   ("next", :next),
@@ -128,4 +131,9 @@ test "a command is the same with any manners as without them" (
 
 test "a question mark that ends a line of manners isn't a call for help" {
   expect Command.read(each("Please?", "Can I have?", "Hello, please?")) == :order([])
+}
+
+test "a yes with any other words is an order" {
+  line = each("yes sir", "yes yes", "ok then", "a yes", "okay hat")
+  expect Command.read(line) == :order(line.words().map(word => copy word))
 }

@@ -17,7 +17,12 @@ const max_order_words = 100
 
 const title = "THE HATTER'S SLIPS"
 
-pub type Game { narrator: Narrator, counter: Counter, shop: Shop = Shop.new() }
+pub type Game {
+  narrator: Narrator,
+  counter: Counter,
+  shop: Shop = Shop.new(),
+  suggestion: Text? = none,  // The words after "Try asking for", for as long as they stand.
+}
 
 pub fn Game.new(seed: Int) -> Game {
   var narrator = Narrator.new(seed)
@@ -99,15 +104,22 @@ fn help() -> List<Text> {
     "A customer wants one particular thing, so you have to order it backward.",
     "shop - see what has been delivered\n"
       + "idea - get an order to try\n"
+      + "yes - order what the Dormouse suggested\n"
       + "hint - get help with a customer, and more each time you ask\n"
       + "next - call in the next customer\n"
       + "quit - go home",
   ]
 }
 
-// A line orders nothing if it's too long, or has only manners and little words.
-spec fn order_in(command: Command) -> Phrase? {
-  :order(spellings) = command else return none
+// A line orders nothing if it's too long, has only manners and little words, or is a yes with no
+// suggestion standing.
+spec fn order_in(command: Command, suggestion: Text?) -> Phrase? {
+  spellings = match command {
+    :order(typed) => typed
+    :yes => commands.words_ordered(try suggestion)
+    else => return none
+  }
+
   if spellings.size > 100 { return none }
   order = Phrase.read(spellings, standard)
   if order.words.size == 0 { none } else { order }
@@ -118,7 +130,7 @@ pub fn Game.respond(edit self, command: Command) -> List<Text> {
 
   // An order adds what he heard to the shop, and serves a customer just if that's their wish.
   // Nothing else does either, and only `next` sends a customer away.
-  claim if order_in(command) is some(order) {
+  claim if order_in(command, old @suggestion) is some(order) {
     delivery = Delivery.of(hatter.mishear(order, standard)?.phrase else order)
     @shop.stock == old @shop.stock + [delivery]
       and @counter.served
@@ -128,7 +140,9 @@ pub fn Game.respond(edit self, command: Command) -> List<Text> {
   }
 
   // A line that orders nothing changes nothing, so it brings no customer nearer.
-  claim if command is :order(_) and order_in(command) is none { identical(self, old self) }
+  claim if command is :order(_) | :yes and order_in(command, old @suggestion) is none {
+    identical(self, old self)
+  }
 
   claim if old @counter.customer() is some(customer) and command is not :next {
     @counter.customer() == customer or @counter.served > old @counter.served
@@ -140,7 +154,8 @@ pub fn Game.respond(edit self, command: Command) -> List<Text> {
   }
 
   // The order that the hints give serves the customer. One that sounds like their wish never does.
-  claim if old @counter.customer() is some(customer) and order_in(command) is some(order) {
+  claim if old @counter.customer() is some(customer)
+      and order_in(command, old @suggestion) is some(order) {
     (if order == customer.wish.order { @counter.served == old @counter.served + 1 })
       and (if order.sounds() == customer.wish.made.phrase.sounds() {
         @counter.served == old @counter.served
@@ -148,19 +163,32 @@ pub fn Game.respond(edit self, command: Command) -> List<Text> {
   }
 
   match command {
-    :order(spellings) if spellings.size > max_order_words => [
-      "\"That's too long for me!\" cried the Hatter. \"{max_order_words} words at most, please.\"",
-    ]
-    :order(spellings) => @take_order(Phrase.read(spellings, standard))
+    :order(spellings) => @answer_order(spellings)
+    :yes => @answer_order(@suggested_words())
     :shop => [@shop.listing().join("\n")] + @counter.reminder()
-    :idea => [suggestion(ideas.any_order(@shop, edit @narrator.rng))]
-    :hint => [@counter.hint() else suggestion(ideas.any_order(@shop, edit @narrator.rng))]
+    :idea => [@suggest(ideas.any_order(@shop, edit @narrator.rng))]
+    :hint => [@counter.hint() else @suggest(ideas.any_order(@shop, edit @narrator.rng))]
     :next => @counter.call_next(@shop, edit @narrator)
     :help => help()
     :quit => [
       "\"Mind the step!\" called the Hatter. \"And do shake a tower! Take a shower! Take CARE!\"",
     ]
   }
+}
+
+// With no suggestion standing, a yes is an order with no words.
+fn Game.suggested_words(self) -> List<Text> {
+  if @suggestion is some(words) { commands.words_ordered(words) } else { [] }
+}
+
+fn Game.answer_order(edit self, spellings: [Text]) -> List<Text> {
+  if spellings.size > max_order_words {
+    return [
+      "\"That's too long for me!\" cried the Hatter. \"{max_order_words} words at most, please.\"",
+    ]
+  }
+
+  @take_order(Phrase.read(spellings, standard))
 }
 
 fn Game.take_order(edit self, order: Phrase) -> List<Text> {
@@ -195,18 +223,21 @@ fn Game.take_order(edit self, order: Phrase) -> List<Text> {
   if jokes.about(delivery, asked, @shop, edit @narrator) is some(joke) { reply.push(joke) }
 
   @shop.add(delivery)
+  @suggestion = none
   if slipped is none {
     lead = ideas.order_like(order, @shop, edit @narrator.rng)
       else ideas.any_order(@shop, edit @narrator.rng)
-    reply.push(suggestion(lead))
+    reply.push(@suggest(lead))
   }
 
   reply + @counter.after_order(asked, delivery, @shop, edit @narrator)
 }
 
-fn suggestion(idea: Phrase?) -> Text {
+// Whatever the Dormouse says here takes the place of his last suggestion.
+fn Game.suggest(edit self, idea: Phrase?) -> Text {
   proved require if idea is some(order) { ideas.is_fit_to_propose(order) }
 
-  order = idea else return "The Dormouse had quite run out of ideas."
-  "\"Try asking for {Delivery.of(order).text()},\" murmured the Dormouse, from inside the teapot."
+  @suggestion = idea.map(order => Delivery.of(order).text())
+  words = @suggestion else return "The Dormouse had quite run out of ideas."
+  "\"Try asking for {words},\" murmured the Dormouse, from inside the teapot."
 }

@@ -392,3 +392,64 @@ test "the Bishop waits on, and a customer who was added comes before the Gryphon
   expect game.say("next").contains("In came the Cook")
   expect game.say("next").contains("In came the Gryphon")
 }
+
+const what = "\"Yes, but a WHAT?\" said the Hatter."
+
+type Turn = step(Step) | line(Line) | too_long | yes | idea_and_yes
+type Turns = List<Turn> where it.size <= 16
+
+// A player who never says yes, but copies the suggestion from the screen.
+type Copyist { game: Game, on_screen: Text? = none }
+
+fn Copyist.saw(edit self, reply: Str) {
+  if reply.contains("At once!") or reply.contains("and stopped.") { @on_screen = none }
+  if reply.contains("run out of ideas") { @on_screen = none }
+  if reply.contains("Try asking for") { @on_screen = between(reply, "Try asking for ", ",\"") }
+}
+
+fn Copyist.take_turn(edit self, turn: Turn) -> Text {
+  if turn is :idea_and_yes { _ = @take_turn(:line(:idea)) }
+  reply = match turn {
+    :yes | :idea_and_yes => @game.say(@on_screen else return what)
+    else => @game.take_turn(turn)
+  }
+
+  @saw(reply)
+  reply
+}
+
+fn Game.take_turn(edit self, turn: Turn) -> Text {
+  if turn is :idea_and_yes { _ = @say("idea") }
+  match turn {
+    :step(step) => @play(step)
+    :line(line) => @say(line.text)
+    :too_long => @say("hat ".repeat(101))
+    :yes | :idea_and_yes => @say("yes")
+  }
+}
+
+test "saying yes is the same as typing the suggestion, or as saying nothing if none stands" (
+  seed: Int,
+  turns: Turns,
+) {
+  set_time_limit(120s)
+  var game = Game.new(seed), copyist = Copyist { game: Game.new(seed) }
+  for turn in turns + [:yes] {
+    expect game.take_turn(turn) == copyist.take_turn(turn)
+    expect shop_format.encode(game.saved()) == shop_format.encode(copyist.game.saved())
+  }
+}
+
+test "no suggestion stands once the Dormouse has run out of ideas" {
+  var game = Game.new(1)
+  _ = game.say("idea")
+  expect game.suggest(none).contains("run out of ideas")
+  expect game.say("yes") == what
+}
+
+test "a yes serves a customer whose wish the suggestion happens to get" {
+  var game = Game.new(1)
+  game.call_in("the Bashful Duke")
+  expect game.suggest(phrase("hissing cat")).contains("Try asking for a hissing cat,")
+  expect game.say("yes").contains("The very thing!")
+}

@@ -46,6 +46,7 @@ test "a polite command prints just what the bare one does" with scenarios {
     ("a hint", "hint"),
     ("Give me an idea", "idea"),
     ("I need help", "help"),
+    ("Yes please", "yes"),
     ("Hi, look around please", "shop"),
   )
   with_game(() => {
@@ -121,6 +122,86 @@ test "the Dormouse has a lead when asked, or when an order didn't slip" with sce
     expect visit("idea\n").contains("Try asking for")
     expect visit("purple cat\n").contains(" cat,\" murmured the Dormouse")
     expect not visit("cozy nook\n").contains("Try asking for")
+  })
+}
+
+const what = "\"Yes, but a WHAT?\" said the Hatter."
+
+// Returns the answer to each line of a new game, as one line.
+fn replies(lines: [Text]) -> List<Text> {
+  answers(lines, "--seed 1").map(answer => answer.words().list().join(" "))
+}
+
+test "yes please gets a sinking thigh, in the very words that a thinking sigh would"
+    with scenarios {
+  with_game(() => {
+    said = replies(["A purple elephant", "Yes please", "shop"])
+    expect said[0].contains("and stopped.") and said[0].contains("Try asking for a thinking sigh,")
+    expect said[1].contains("\"A sinking thigh!\"")
+    expect said[2].contains("* a purple elephant,") and said[2].contains("* a sinking thigh,")
+    expect said[2].count("* ") == 2
+    expect said == replies(["A purple elephant", "a thinking sigh", "shop"])
+  })
+}
+
+test "OK takes the latest suggestion, and only once" with scenarios {
+  with_game(() => {
+    said = replies(["Idea", "idea", "OK!", "yes", "shop"])
+    expect said[0].contains("Try asking for a pickled tot,")
+    expect said[1].contains("Try asking for a speeding pharaoh,")
+    expect said[2].contains("\"A feeding sparrow!\"") and said[3] == what
+    expect said[4].contains("* a feeding sparrow,") and said[4].count("* ") == 1
+  })
+}
+
+test "a suggestion outlasts other commands, and lines that order nothing" with scenarios {
+  with_game(() => {
+    too_long = "hat ".repeat(101)
+    said = replies(["idea", "shop", "help", "please", too_long, "next", "hint", "Okay, thanks"])
+    expect said[4].contains("too long") and said[7].contains("\"A tickled pot!\"")
+    expect said[7].ends_with("(The Cheshire Cat was waiting for a cat flap.)")
+  })
+}
+
+test "typing an order ends a suggestion" with scenarios {
+  with_game(() => {
+    said = replies(["Hint", "Funny bone", "yes"])
+    expect said[0].contains("Try asking for a pickled tot,")
+    expect said[1].contains("\"Bunny phone!\"") and said[2] == what
+  })
+}
+
+test "yes doesn't take the order that a hint gives" with scenarios {
+  with_game(() => {
+    said = replies(["next", "hint", "hint", "hint", "Yes", "flat cap"])
+    expect said[3].contains("Oh, just say 'flat cap'.") and said[4] == what
+    expect said[5].contains("\"The very thing!\" cried the Cheshire Cat")
+  })
+}
+
+test "a yes to nothing changes no later answer, and brings no customer nearer" with scenarios {
+  with_game(() => {
+    said = replies(["yes", "ok", "okay", "Funny bone", "a cozy nook"])
+    expect said[..3].all(reply => reply == what)
+    expect said[3..] == replies(["Funny bone", "a cozy nook"])
+    expect not said.any(reply => reply.contains("Ding!"))
+  })
+}
+
+test "yes sir is an ordinary order, and brings a new suggestion" with scenarios {
+  with_game(() => {
+    said = replies(["idea", "yes sir", "Yes"])
+    expect said[1].contains("and stopped.") and said[1].contains("wrote \"yes sir\" on a slip")
+    expect said[1].contains("Try asking for coarse hearts,")
+    expect said[2].starts_with("\"Coarse hearts? At once!\"")
+  })
+}
+
+test "the help tells of yes, on the line after idea" with scenarios {
+  with_game(() => {
+    expect answers(["help"], "--seed 1")[0].contains(
+      "  idea - get an order to try\n  yes - order what the Dormouse suggested\n  hint - "
+    )
   })
 }
 
