@@ -30,7 +30,13 @@ pub fn Game.new(seed: Int) -> Game {
 }
 
 // All that carries on from one visit to the next.
-pub data SavedGame { narrator: Narrator, counter: SavedCounter, shop: Shop }
+pub data SavedGame {
+  narrator: Narrator,
+  counter: SavedCounter,
+  shop: Shop,
+  suggestion: Text? = none,
+}
+
 pub SavedGame is Bytes { is_saved = true }
 
 pub fn Game.saved(self) -> SavedGame {
@@ -51,7 +57,12 @@ pub fn Game.saved(self) -> SavedGame {
     }
   }
 
-  SavedGame { narrator: @narrator, counter: @counter.saved(), shop: @shop.saved() }
+  SavedGame {
+    narrator: @narrator,
+    counter: @counter.saved(),
+    shop: @shop.saved(),
+    suggestion: @suggestion,
+  }
 }
 
 // Whatever the lists have become, the shop and the feathers are as they were saved. Nobody is
@@ -68,6 +79,7 @@ pub fn Game.restore(saved: SavedGame, listed: [Customer] = customers.regulars) -
     counter: Counter.restore(saved.counter, listed),
     narrator: saved.narrator,
     shop: saved.shop,
+    suggestion: saved.suggestion,
   }
 }
 

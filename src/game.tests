@@ -453,3 +453,16 @@ test "a yes serves a customer whose wish the suggestion happens to get" {
   expect game.suggest(phrase("hissing cat")).contains("Try asking for a hissing cat,")
   expect game.say("yes").contains("The very thing!")
 }
+
+test "a yes gets the same answer in a game that's saved and restored before each turn" (
+  seed: Int,
+  turns: Turns,
+) {
+  set_time_limit(120s)
+  var unbroken = Game.new(seed), broken = Game.new(seed)
+  for turn in turns + [:yes] {
+    broken = Game.restore(shop_format.decode(shop_format.encode(broken.saved())))
+    expect broken.suggestion == unbroken.suggestion
+    expect broken.take_turn(turn) == unbroken.take_turn(turn)
+  }
+}

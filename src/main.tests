@@ -1,4 +1,5 @@
 // These tests run the real main on a simulated machine.
+import codec
 import random
 import server/scenarios {
   CommandResult, HostProcess, becomes_true, read_file_bytes, run_command, start_command, write_file,
@@ -254,6 +255,58 @@ test "a customer and their hints carry on, whatever the seed" with scenarios {
 
     third = visit("", "--shop mia")
     expect third.contains("(Things in the shop: 1. Feathers: 1.) \"Mind the step!\"")
+  })
+}
+
+test "a suggestion still stands on the next visit, until it's taken" with scenarios {
+  with_game(() => {
+    _ = visit("idea", kept)
+    expect not visit("", kept).contains("Dormouse")
+    expect visit("yes", kept).contains("\"A tickled pot!\"")
+    expect visit("yes", kept).contains(what)
+  })
+}
+
+// The program saved this before it had a `yes`, after "a cozy nook", "next" and "idea".
+const shop_from_before_yes = """
+  VGhlIEhhdHRlcidzIFNsaXBzOiBhIGtlcHQgc2hvcAqAjGxag49C7kh97YQ8B8dKW3L3lQDBnJKFewA7ObtjRHxhzVB0aGUg
+  Q2hlc2hpcmUgQ2F0WFRJIGtlZXAgZ29pbmcgb3V0IHRocm91Z2ggdGhlIHdhbGwsIGFuZCBpdCB1cHNldHMgcGVvcGxlLiBJ
+  J2QgYmV0dGVyIGhhdmUgYSBjYXQgZmxhcC5IZmxhdCBjYXABSGNhdCBmbGFwg/wBoVGY1HghUXRoZSBTaGlwJ3MgRG9jdG9y
+  S3RoZSBMb2JzdGVyTXRoZSBIb3VzZW1haWRPdGhlIFN0b3J5dGVsbGVyUHRoZSBDaGVzaGlyZSBDYXRRdGhlIEJ1cyBDb25k
+  dWN0b3JQdGhlIEJhc2hmdWwgRHVrZUx0aGUgQ29uanVyb3JTdGhlIFF1ZWVuIG9mIEhlYXJ0c010aGUgQ2VudGlwZWRlSnRo
+  ZSBXYWxydXNQdGhlIFdoaXRlIEtuaWdodEh0aGUgRG9kb050aGUgT2xkIFNhaWxvck90aGUgTGFtcGxpZ2h0ZXJOdGhlIFJp
+  bmdtYXN0ZXJSdGhlIFNjaG9vbG1pc3RyZXNzTnRoZSBNYXJjaCBIYXJlT3RoZSBNb2NrIFR1cnRsZU90aGUgU2hlcGhlcmRl
+  c3NMdGhlIEV4cGxvcmVyTnRoZSBQb2xhciBCZWFyT3RoZSBCaXJkd2F0Y2hlclJ0aGUgRGFuY2luZyBNYXN0ZXJYGHRoZSBQ
+  aXJhdGUncyBIb3VzZWtlZXBlck10aGUgU2NhcmVjcm93S3RoZSBQb3N0bWFuT3RoZSBSZXRpcmVkIENhdFN0aGUgS25hdmUg
+  b2YgSGVhcnRzUHRoZSBXaGl0ZSBSYWJiaXRLdGhlIER1Y2hlc3NSdGhlIE5pZ2h0IFdhdGNobWFuT3RoZSBDYXRlcnBpbGxh
+  cgBhUHRoZSBDaGVzaGlyZSBDYXQAgZlBYcFaIIffMPE2UDs+cB+Hlcc99klub3N5IGNvb2tUcmVhZGluZyB5b3VyIGxldHRl
+  cnPAF2FBYcDw70Rjb29rYIKiDXBnZB+zT6VNVGKC7x+lsnin+YPdph8lUzsbNdO16B/yPyjZLgc78WhHZmx1c3RlcgRRYXJy
+  aXZhbCBvZiBwZXJzb24CQ2dhZwJIZW50cmFuY2UB
+  """
+
+fn write_older_shop() {
+  write_file("mia", codec.from_base64(shop_from_before_yes) else panic("it isn't base64"))
+}
+
+test "a shop from before there was a yes carries on, with no suggestion standing" with scenarios {
+  with_game(() => {
+    write_older_shop()
+    lines: List<Text> = ["shop", "idea", "yes", "flat cap"]
+    unbroken = answers(["a cozy nook", "next", "idea"] + lines, "--seed 1")
+    expect answers(["yes"] + lines, kept) == ["  {what}"] + unbroken[3..]
+  })
+}
+
+test "a yes to nothing is answered on a full disk, even in an older shop" with scenarios {
+  with_game(() => {
+    if each(false, true) { write_older_shop() } else { _ = visit("a cozy nook", kept) }
+    before = read_file_bytes("mia")
+    player = start_command(kept)
+    expect becomes_true(1s, () => player.stdout().contains("Welcome back!"))
+    scenarios.main_host().edit_disk(disk => disk.free_bytes = 0)
+    player.type_text("yes\nquit\n")
+    expect player.wait_for_exit(1s) == 0 and player.stdout().contains(what)
+    expect read_file_bytes("mia") == before
   })
 }
 

@@ -32,7 +32,7 @@ pub Trouble is Shown {
 pub type ShopFile {
   path: Path,
   locked: io.File? = none,  // It's none until a missing file has been saved.
-  contents: List<u8> = [],
+  contents: List<u8> = [],  // The game that it holds, as this build would write it.
 }
 
 // Returns the game that the file holds too, which is none if it's missing or empty.
@@ -45,7 +45,8 @@ pub fn ShopFile.open(path: Path) -> (ShopFile, SavedGame?) fails Trouble {
   if file.contents.is_empty() { return (file, none) }
 
   saved = shop_format.decode(file.contents) catch reason { fail Trouble.unreadable(reason) }
-  file.replace(copy file.contents)  // This shows at once whether the shop can be saved.
+  file.replace(copy file.contents)           // This shows at once whether the shop can be saved.
+  file.contents = shop_format.encode(saved)  // An older build's bytes differ, but that's no change.
   (file, saved)
 }
 
