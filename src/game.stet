@@ -79,8 +79,15 @@ pub fn Game.restore(saved: SavedGame, listed: [Customer] = customers.regulars) -
     counter: Counter.restore(saved.counter, listed),
     narrator: saved.narrator,
     shop: saved.shop,
-    suggestion: saved.suggestion,
+    suggestion: restore_suggestion(saved.suggestion),
   }
+}
+
+// A suggestion stands on, unless today's lists make it one that the game may not propose.
+fn restore_suggestion(saved: Text?) -> Text? {
+  words = try saved
+  order = Phrase.read(commands.words_ordered(words), standard)
+  if ideas.may_still_propose(order) { words } else { none }
 }
 
 pub fn welcome() -> List<Text> {

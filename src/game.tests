@@ -466,3 +466,19 @@ test "a yes gets the same answer in a game that's saved and restored before each
     expect broken.take_turn(turn) == unbroken.take_turn(turn)
   }
 }
+
+// Restores a game in which the Dormouse suggested this, back when the lists were different.
+fn restored_with(suggestion: Str) -> Game {
+  Game.restore(SavedGame { ..Game.new(1).saved(), suggestion: copy suggestion })
+}
+
+test "a kept suggestion stands even if it no longer slips to a thing" {
+  words = each("a purple elephant", "take a shower", "a zat boo", "late eggs")
+  var game = restored_with(words), typist = Game.new(1)
+  expect game.say("yes") == typist.say(words)
+}
+
+test "but not if it now has or slips to a word that's off limits, or a number out of place" {
+  var game = restored_with(each("jumping thugs", "thumping jugs", "a blue tomb", "a two bloom"))
+  expect game.say("yes") == what and game.shop.stock.is_empty()
+}

@@ -56,6 +56,14 @@ pub spec fn is_fit_to_propose(order: Phrase) -> Bool {
   is_clean(order) and is_clean(heard) and numbers_agree(order) and numbers_agree(heard)
 }
 
+// Checks an order that was picked before the lists were edited.
+pub fn may_still_propose(order: Phrase) -> Bool {
+  claim result == is_fit_to_propose(order)
+
+  heard = hatter.mishear(order, standard)?.phrase else order
+  [order, heard].all(phrase => not has_word_off_limits(phrase) and numbers_agree(phrase))
+}
+
 pub spec fn brings_new_ware(order: Phrase, shop: Shop) -> Bool {
   made = hatter.mishear(order, standard) else return false
   Delivery.of(made.phrase) is :ware(ware) and not shop.holds(ware.name)
