@@ -41,6 +41,7 @@ pub SavedGame is Bytes { is_saved = true }
 
 pub fn Game.saved(self) -> SavedGame {
   claim result.counter.served == @counter.served and identical(result.narrator, @narrator)
+  claim result.suggestion == @suggestion
   claim if @counter.customer() is some(customer) {
     result.counter.state is :serving(expected) and customer.is_as(expected)
   } else {
@@ -73,6 +74,14 @@ pub fn Game.restore(saved: SavedGame, listed: [Customer] = customers.regulars) -
   claim identical(result.narrator, saved.narrator)
   claim if result.counter.customer() is some(customer) {
     saved.counter.state is :serving(expected) and customer.is_as(expected)
+  }
+
+  // The suggestion stands on just if it's still fit to propose.
+  claim if saved.suggestion is some(words)
+      and ideas.is_fit_to_propose(Phrase.read(commands.words_ordered(words), standard)) {
+    result.suggestion == saved.suggestion
+  } else {
+    result.suggestion is none
   }
 
   Game {
@@ -144,6 +153,14 @@ spec fn order_in(command: Command, suggestion: Text?) -> Phrase? {
   if order.words.size == 0 { none } else { order }
 }
 
+// The Dormouse has his say for `idea`, for `hint` with nobody waiting, and after an order that was
+// got right.
+spec fn Game.calls_for_suggestion(self, command: Command) -> Bool {
+  command is :idea
+    or (command is :hint and @counter.customer() is none)
+    or (order_in(command, @suggestion) is some(order) and hatter.mishear(order, standard) is none)
+}
+
 pub fn Game.respond(edit self, command: Command) -> List<Text> {
   claim @shop.stock.starts_with(old @shop.stock)
 
@@ -181,6 +198,20 @@ pub fn Game.respond(edit self, command: Command) -> List<Text> {
       })
   }
 
+  // What stands is what the Dormouse last said. Any other order ends it, and nothing else does.
+  claim if (old self).calls_for_suggestion(command) {
+    result.has(tell_suggestion(@suggestion))
+  } else if order_in(command, old @suggestion) is not none {
+    @suggestion is none
+  } else {
+    @suggestion == old @suggestion
+  }
+
+  // A yes to nothing changes nothing, even if a hint has just given an order away.
+  claim if command is :yes and old @suggestion is none {
+    result == ["\"Yes, but a WHAT?\" said the Hatter."] and identical(self, old self)
+  }
+
   match command {
     :order(spellings) => @answer_order(spellings)
     :yes => @answer_order(@suggested_words())
@@ -193,6 +224,19 @@ pub fn Game.respond(edit self, command: Command) -> List<Text> {
       "\"Mind the step!\" called the Hatter. \"And do shake a tower! Take a shower! Take CARE!\"",
     ]
   }
+}
+
+// A yes gets the answer that typing the suggestion would. It leaves the very same game too, so
+// every later line gets the same answer.
+pub fn yes_is_like_typing(game: Game) -> ProofOnly<Bool> {
+  claim result
+
+  words = game.suggestion else return proof_only(true)
+  typed = Command.read(words)
+  var agreeing = copy game, typing = copy game
+  yes_reply = agreeing.respond(:yes)
+  typed_reply = typing.respond(typed)
+  proof_only(if typed is :order(_) { yes_reply == typed_reply and identical(agreeing, typing) })
 }
 
 // With no suggestion standing, a yes is an order with no words.
@@ -257,6 +301,10 @@ fn Game.suggest(edit self, idea: Phrase?) -> Text {
   proved require if idea is some(order) { ideas.is_fit_to_propose(order) }
 
   @suggestion = idea.map(order => Delivery.of(order).text())
-  words = @suggestion else return "The Dormouse had quite run out of ideas."
+  tell_suggestion(@suggestion)
+}
+
+fn tell_suggestion(suggestion: Text?) -> Text {
+  words = suggestion else return "The Dormouse had quite run out of ideas."
   "\"Try asking for {words},\" murmured the Dormouse, from inside the teapot."
 }
