@@ -9,7 +9,7 @@ for seed in 1 2 3 4; do yes idea | head -n 6000 | "$PROGRAM" --seed "$seed"; don
   | "$PROGRAM" --seed 1 --shop full > /dev/null
 
 # Each of these has half a second to open the shop and answer as well.
-for order in 'funny bone' 'a purple elephant' 'take a shower'; do
+for order in 'funny bone' 'a purple elephant' yes 'take a shower'; do
   echo "$order" | timeout 0.5 "$PROGRAM" --shop full > out \
     || { echo "'$order' got no answer in time"; exit 1; }
   grep -qE 'Things in the shop: (49|50)[0-9][0-9]\.' out || { cat out; exit 1; }
