@@ -20,9 +20,12 @@ Type one order on each line, or one of these:
 |-|-|
 | `shop` | lists what has been delivered |
 | `idea` | suggests an order that slips well |
+| `yes` | orders what the Dormouse suggested, and so do `ok` and `okay` |
 | `hint` | helps with a customer, and gives away more each time |
 | `next` | calls in the next customer |
 | `help`, `quit` | explain the game, and end it |
+
+A suggestion is the Dormouse's latest "Try asking for", and it stands until you order something. His help with a customer isn't one, so you have to type that order yourself.
 
 You may ask nicely, as in "Can I have a hint?". These are manners, and no part of an order or a command:
 - "please", wherever it stands
@@ -46,16 +49,16 @@ He guesses at the sound of any other word, and can't tell a good guess from a ba
 
     tmp/main --shop mia.shop
 
-This keeps the shop in a file, so each player can have their own. If the file is missing or empty, a new shop opens. Otherwise the Hatter welcomes you back, and everything carries on: the things, the feathers, the customers, their hints and the run of the story. `--seed` only counts for a new shop. Without `--shop`, nothing is saved.
+This keeps the shop in a file, so each player can have their own. If the file is missing or empty, a new shop opens. Otherwise the Hatter welcomes you back, and everything carries on: the things, the feathers, the customers, their hints, the Dormouse's suggestion and the run of the story. `--seed` only counts for a new shop. Without `--shop`, nothing is saved.
 
 Each line is saved before it's answered, so it's safe to close the window. The game says why on standard error, leaves the file as it was, and exits with status 2 if:
 - the file can't be read, isn't a shop, or has been cut short or damaged
 - another game has that shop open
 - the shop can't be saved, as when you may not write the file or its folder
 
-A disk that fails in the very last step of a save may have kept the line that got no answer. A game that's killed during a save may leave a hidden file beside the shop, which the next visit clears away.
+A disk that fails in the very last step of a save may have kept the line that got no answer. A game that's killed during a save may leave a hidden file beside the shop, which the next visit clears away. A shop from a build that had no `yes` still opens, but once it has changed, such a build takes it for damaged.
 
-You can edit words/ and build again. What was delivered keeps its name and its trick, and nobody comes in wanting a thing of that name. A waiting customer goes home if their order no longer gets their wish, or fails the checks below. Customers are told apart by name: one who has been doesn't come again, one whom you add comes before any more made-up ones, and one whom you remove never arrives.
+You can edit words/ and build again. What was delivered keeps its name and its trick, and nobody comes in wanting a thing of that name. A waiting customer goes home if their order no longer gets their wish, or fails the checks below. A suggestion is dropped if it now breaks a rule of the next section. Customers are told apart by name: one who has been doesn't come again, one whom you add comes before any more made-up ones, and one whom you remove never arrives.
 
 ## Words that the game won't propose
 These are off limits to the game's own ideas: balls, crack, cracks, hump, humps, jugs, knob, knobs, muff, muffs, nuts. None is in an order that the Dormouse suggests, in what that order slips to, in any customer's wish, or in the order that the hints give for it.
@@ -77,8 +80,11 @@ These hold for any order and any vocabulary. A swap is a trade between any two w
 - Of equal swaps, he takes the leftmost trade, and a hop last.
 
 These hold for every command of a visit.
-- Each order adds just what he heard to the shop. No other command adds anything, and none takes anything out.
+- Each order, typed or taken by `yes`, adds just what he heard to the shop. No other command adds anything, and none takes anything out.
 - Ordering more than 100 words, or nothing but little words, changes nothing at all.
+- If typing the suggestion that stands would be an order, `yes` gets the same answer and leaves the very same game.
+- With no suggestion standing, `yes` gets "Yes, but a WHAT?" and changes nothing at all.
+- After `idea`, `hint` with nobody waiting or an order that he got right, what stands is what the Dormouse says in that answer, or nothing if he has run out of ideas. Any other order ends a suggestion, and nothing else ends or changes one.
 - A customer is served when he delivers the thing that they wished for, and by nothing else. They wait until then, unless `next` sends them away.
 - The order that a wish was made from always serves its customer. Asking outright never does, nor does any order that sounds the same as the wish. This rests on the checks below.
 - No customer comes in wanting a thing with the name of one that the shop already has.
@@ -86,8 +92,9 @@ These hold for every command of a visit.
 - An order that's picked for the Dormouse to suggest or for a made-up customer slips to a thing that the shop doesn't have. No word that's off limits is in it, or in what it slips to, and neither has a number before anything but a plural.
 
 These hold for a kept shop. They stop at the record that's saved, so writing it to the file and reading it back are only tested.
-- The record has every delivery in its place, each thing with its name and its trick, along with the feathers and whoever is waiting. A game that's restored from it has those deliveries and feathers, whatever the lists have become.
+- The record has every delivery in its place, each thing with its name and its trick, along with the feathers, the suggestion and whoever is waiting. A game that's restored from it has those deliveries and feathers, whatever the lists have become.
 - If anyone is waiting in a restored game, it's the customer who was, with the same plea and a wish of the same name. The claims above hold for that game too, so the order that their wish is made from serves them.
+- A restored game has the saved suggestion, unless that or what it now slips to has a word that's off limits, or a number before anything but a plural. Then it has none.
 - An order or any other command but `quit` is only answered after a record of the game has been made and handed to the file without an error.
 
 ## What's checked as each wish is made
@@ -98,12 +105,13 @@ A customer's order has to slip to something that he can deliver, and have only s
 - That the longest order, and a longer paste, are answered quickly.
 - Putting anything into words on the screen: the slip, his astonishment, the jokes, the hints, the suggestions and the list of what's in the shop.
 - That typing the order which the hints give serves the customer. That's tested for every customer in words/customers.txt, and for a sample of the made-up ones.
+- That a suggestion's words are read back as the order that was picked, and never as manners or a command. That's tested for every word that one could have.
 - That a written customer's plea names their wish, and that neither it nor their name has a word that's off limits.
 - That manners make no difference to an order or a command. That's tested for every form, and for generated mixes of them.
 - Which of two equally good spellings he takes. His whole answer is compared with a slow model's.
 - When customers come, how hard they are, that none comes twice from one visit to the next, and the tea parties.
-- That stopping and coming back changes no answer, and sends nobody home unless the lists have changed. That's tested with generated games that are saved and read back before every line.
-- The greeting, and the file: that damage is refused, that one game has it at a time, and that a kill, a power cut or a failing disk loses nothing that was seen.
+- That stopping and coming back changes no answer, and sends nobody home and drops no suggestion unless the lists have changed. That's tested with generated games that are saved and read back before every line.
+- The greeting, and the file: that an older shop opens, that damage is refused, that one game has it at a time, and that a kill, a power cut or a failing disk loses nothing that was seen.
 - That a shop of 5,000 deliveries opens and answers an order within half a second.
 - What editing the lists does to a kept shop. slow/edited_lists.sh tries it on real builds, and is run by hand.
 - That the Dormouse has an idea at all, and that it keeps one of the player's words.
