@@ -1,8 +1,6 @@
 # Notes
 
 ## Open questions about the spec
-- **Is a customer who has gone home told of once, or until the player types something?** Here the greeting changes nothing, not even that. So after a visit with no lines but `quit`, the next greeting says it again, or has them waiting if the lists were put back.
-- **Is a slip of paper "a thing of that name"?** Here it isn't. If "cat flap" was pinned up before he could deliver one, a customer may still want a cat flap, and `shop` then lists the slip and the thing apart.
 - **Does a suggestion outlast an edit to the lists that makes it unfit?** Here it doesn't. Only an order or another suggestion is meant to end one, but rules 8 and 10 come first. So if a kept shop's suggestion would now break either, none stands. Any other still does, even if it now slips to something else or not at all.
 
 ## Rules that must always hold
@@ -55,6 +53,8 @@
 - A customer waits for ever. One who is sent away by `next` gives the answer, and doesn't come back. Once the written customers have all been, five made-up ones follow, and then their numbered cousins.
 - Customers are told apart by name, written and made-up ones alike. So a written one with the name of anybody who has been doesn't come, a made-up name is passed over if its owner has been, and two written ones with one name stop the build.
 - A customer who is waiting keeps the plea and the order that they came with, even if their line in the list is changed or removed. They go home only if that order no longer gets a thing with their wish's name, or fails the checks that README.md lists for every wish.
+- The greeting changes nothing, not even in telling of a customer who has gone home. So after a visit with no lines but `quit`, the next greeting says it again, or has them waiting if the lists were put back.
+- A slip of paper isn't "a thing of that name". If "cat flap" was pinned up before he could deliver one, a customer may still want a cat flap, and `shop` then lists the slip and the thing apart.
 - A written customer who hasn't been yet comes as the list now has them. One who was added comes after the others of their level.
 - A new shop is saved as it opens, so it keeps its seed even if nothing is typed, and the next visit gets the greeting.
 - A line that changes nothing, such as `shop` or `help`, is answered even if the shop could no longer be saved.
