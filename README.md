@@ -68,14 +68,14 @@ That list is the whole rule. It can't judge a phrase, so other words may still a
 Numbers have a rule too. In a suggestion, a customer's order or what either slips to, "two" to "ten", "dozen" and "many" may stand only straight before a plural. So the Dormouse may suggest "late eggs", for eight legs, but never "a blue tomb", for a two bloom. Your own orders may do as they like.
 
 ## What's proved
-The proofs start from an order that has been read into words and sounds, and end at what he hears, what the shop holds and who is served. They cover the calls that return, so they don't rule out a crash.
+The proofs start once a line has been read as a command, or as words and their sounds. So it's only tested that he recognizes a word that he ought to know. They end at what he hears, what the shop holds and who is served, and leave out how any of that is worded. They don't rule out a crash.
 
 These hold for any order and any vocabulary. A swap is a trade between any two words, or a hop along three in a row. It's real if it changes the order's sound, gives a different opening to every word that he doesn't know, and leaves every word sounding like one of his.
 - A slip moves only opening sounds. None is added or lost, and the rest of each word is unchanged.
 - A word whose opening doesn't change is the same word that he read.
 - Every word that a slip leaves is in his vocabulary, apart from little words such as "of", which stay where they were.
 - He slips whenever a real swap exists, and gets the order right otherwise.
-- No other real swap is deliverable where his isn't, or is as deliverable and more picturable. That goes for every spelling of it that leaves the player's other words alone.
+- If any real swap names something that he can deliver, he picks the most picturable of those. Otherwise he picks the most picturable of them all. No other spelling of the words that slipped would have done better.
 - What's deliverable, and how picturable, is as NOTES.md says. The proof uses its own copy of those rules, in src/ranking.stet.
 - Of equal swaps, he takes the leftmost trade, and a hop last.
 
@@ -84,18 +84,18 @@ These hold for every command of a visit.
 - Ordering more than 100 words, or nothing but little words, changes nothing at all.
 - If typing the suggestion that stands would be an order, `yes` gets the same answer and leaves the very same game.
 - With no suggestion standing, `yes` gets "Yes, but a WHAT?" and changes nothing at all.
-- After `idea`, `hint` with nobody waiting or an order that he got right, what stands is what the Dormouse says in that answer, or nothing if he has run out of ideas. Any other order ends a suggestion, and nothing else ends or changes one.
+- The Dormouse has his say after `idea`, after `hint` with nobody waiting, and after an order that the Hatter got right. What he suggests then stands, and nothing does if he says that he has run out of ideas. An order that slips ends a suggestion, and nothing else ends or changes one.
 - A customer is served when he delivers the thing that they wished for, and by nothing else. They wait until then, unless `next` sends them away.
 - The order that a wish was made from always serves its customer. Asking outright never does, nor does any order that sounds the same as the wish. This rests on the checks below.
 - No customer comes in wanting a thing with the name of one that the shop already has.
-- In picking a customer, the game never takes one whose name it has down as having been, and puts down the one that it takes. It takes no made-up one while a written one could come.
+- The game keeps a list of the customers who have been. It never picks one who is on that list, and adds each one that it picks. It picks no made-up customer while a written one could come.
 - An order that's picked for the Dormouse to suggest or for a made-up customer slips to a thing that the shop doesn't have. No word that's off limits is in it, or in what it slips to, and neither has a number before anything but a plural.
 
-These hold for a kept shop. They stop at the record that's saved, so writing it to the file and reading it back are only tested.
+These hold for a kept shop. They're about the record that the game makes of itself. That `--shop` gets that record into the file, and back out of it, is only tested.
 - The record has every delivery in its place, each thing with its name and its trick, along with the feathers, the suggestion and whoever is waiting. A game that's restored from it has those deliveries and feathers, whatever the lists have become.
 - If anyone is waiting in a restored game, it's the customer who was, with the same plea and a wish of the same name. The claims above hold for that game too, so the order that their wish is made from serves them.
-- A restored game has the saved suggestion, unless that or what it now slips to has a word that's off limits, or a number before anything but a plural. Then it has none.
-- An order or any other command but `quit` is only answered after a record of the game has been made and handed to the file without an error.
+- A restored game has the saved suggestion or none. It has none if the suggestion, or what it now slips to, has a word that's off limits or a number before anything but a plural. That no other is dropped is only tested.
+- Before it answers any line but `quit`, the game makes a record and asks for it to be saved. If that fails, the line gets no answer.
 
 ## What's checked as each wish is made
 A customer's order has to slip to something that he can deliver, and have only sounds that he knows. Neither the order nor the wish may have a word that's off limits, or a number before anything but a plural. The customers in words/customers.txt are checked as the program is built, and one that fails stops the build. The made-up ones who follow are checked as they come in, and a waiting customer is checked again when a kept shop opens.
@@ -103,7 +103,7 @@ A customer's order has to slip to something that he can deliver, and have only s
 ## What's only tested
 - Reading a line into words, and guessing the sound of an unknown word. So it's only tested that a word which keeps its opening is spelled as you typed it.
 - That the longest order, and a longer paste, are answered quickly.
-- Putting anything into words on the screen: the slip, his astonishment, the jokes, the hints, the suggestions and the list of what's in the shop.
+- Putting anything into words on the screen: the slip, a thing's name, article and trick, his astonishment, the jokes, the hints, the suggestions and the list of what's in the shop.
 - That typing the order which the hints give serves the customer. That's tested for every customer in words/customers.txt, and for a sample of the made-up ones.
 - That a suggestion's words are read back as the order that was picked, and never as manners or a command. That's tested for every word that one could have.
 - That a written customer's plea names their wish, and that neither it nor their name has a word that's off limits.
