@@ -457,6 +457,29 @@ test "but a shop that has taken its place is left alone" with scenarios {
   })
 }
 
+const taken_over = "hatter: mia: another game or program has taken over this file\n"
+
+test "so is whatever has been written over the open shop" with scenarios {
+  with_game(() => {
+    _ = visit("cozy nook\nflat cap\n", "--seed 1 --shop leo")
+    player = start_game(kept, "funny bone", "[b]unny [ph]one")
+    var written = read_file_bytes("mia") else panic("there's no shop")
+    match each("Leo's shop", "a diary", "nothing", "one byte") {
+      "Leo's shop" => written = read_file_bytes("leo") else panic("Leo has no shop")
+      "a diary" => written = copy "my diary".bytes
+      "nothing" => written = []
+      else => written[written.size / 2] ^= 1
+    }
+
+    seen = player.stdout()
+    write_file("mia", written)
+    player.type_text("jelly beans\nquit\n")
+    expect player.wait_for_exit(1s) == 2
+    expect player.stdout() == seen and player.stderr() == taken_over
+    expect read_file_bytes("mia") == written
+  })
+}
+
 test "a shop that can't be saved is refused before the welcome, and left as it was" with scenarios {
   with_game(() => {
     match each("missing", "empty", "kept") {

@@ -75,6 +75,15 @@ mkfifo pipe
 for name in shops pipe /dev/null nowhere/mia; do expect_refusal "$name"; done
 [ ! -e nowhere ] || fail 'a folder was made'
 
+# A shop that's copied over an open one is left alone, and the next order gets no answer.
+start_game ann 'funny bone' '[b]unny [ph]one'
+cp shops/leo ann
+echo 'jelly beans' >&3
+exec 3>&-
+status=0
+wait "$game" || status=$?
+[ "$status" = 2 ] && cmp shops/leo ann && ! grep -qF belly out || fail "got: $(cat out err)"
+
 # If the shop's folder goes away, the next order gets no answer.
 start_game shops/leo 'funny bone' '[b]unny [ph]one'
 mv shops moved
