@@ -1,6 +1,7 @@
 // These tests run the real main on a simulated machine.
 import codec
 import random
+import sim
 import server/scenarios {
   CommandResult, HostProcess, becomes_true, read_file_bytes, run_command, start_command, write_file,
 }
@@ -478,6 +479,96 @@ test "so is whatever has been written over the open shop" with scenarios {
     expect player.stdout() == seen and player.stderr() == taken_over
     expect read_file_bytes("mia") == written
   })
+}
+
+// What a game may find when it starts, or be left with after that.
+type Found = missing | empty | shop | older_shop | removed
+
+// Starts a game, and waits until it has the shop open.
+fn open_game(found: Found) -> HostProcess {
+  match found {
+    :missing => {}
+    :empty => write_file("mia", "")
+    :shop | :removed => _ = visit("funny bone", kept)
+    :older_shop => write_older_shop()
+  }
+
+  player = start_game(kept, "help", "go home")
+  if found == :removed { scenarios.remove_file("mia") }
+  player
+}
+
+type Edit = flip(at: Size, bits: u8) | cut(at: Size) | add(List<u8>) | write(List<u8>)
+
+fn Edit.apply(self, edit contents: List<u8>) {
+  match self {
+    :flip(at, bits) => if not contents.is_empty() { contents[at % contents.size] ^= bits }
+    :cut(at) => contents.truncate(at % (contents.size + 1))
+    :add(more) => contents.extend(more)
+    :write(other) => contents = other
+  }
+}
+
+test "a game saves just if its file still has the bytes that it left there" (
+  found: Found,
+  has_ordered: Bool,
+  edits: List<Edit>,
+) with scenarios {
+  set_time_limit(120s)
+  with_game(() => {
+    player = open_game(found)
+    if has_ordered {
+      player.type_text("cozy nook\n")
+      expect becomes_true(1s, () => player.stdout().contains("[n]osy [c]ook"))
+    }
+
+    left = read_file_bytes("mia")
+    var written: List<u8> = read_file_bytes("mia") else []
+    for change in edits { change.apply(edit written) }
+    write_file("mia", written)
+
+    seen = player.stdout()
+    player.type_text("jelly beans\nquit\n")
+    if left == written {
+      expect player.wait_for_exit(1s) == 0 and visit("shop", kept).contains("* belly jeans")
+    } else {
+      expect player.wait_for_exit(1s) == 2 and read_file_bytes("mia") == written
+      expect player.stdout() == seen and player.stderr() == taken_over
+    }
+  })
+}
+
+// No system call replaces a file only if it's unchanged, so there's always an instant between the
+// last look and the replacement. That's the look's own last operation, and the five that
+// `PendingFile.commit` takes to reach its rename.
+const operations_in_an_instant = 6
+
+test "what's written in the middle of a save is kept, but for that last instant" with scenarios {
+  set_time_limit(120s)
+  found = each(Found.shop, Found.removed)
+  var lost_at = List<Int>()
+  with_game(() => {
+    for operation in 1..100 {
+      write_file("mia", "")
+      player = open_game(found)
+      (_, interruption) = sim.pause_at_file_operation(
+        operation,
+        1m,
+        () => {
+          player.type_text("jelly beans\nquit\n")
+          player.wait_for_exit(1h)
+        },
+        _ => write_file("mia", "my diary"),
+      )
+
+      if interruption is none { return }
+      if read_file_bytes("mia") != "my diary".bytes { lost_at.push(operation) }
+    }
+
+    panic("some operations weren't tried")
+  })
+
+  expect lost_at.size <= operations_in_an_instant
 }
 
 test "a shop that can't be saved is refused before the welcome, and left as it was" with scenarios {
