@@ -19,6 +19,7 @@
 13. If the game is killed, a kept shop opens as it was either before the last line or after it. A file that's refused is left as it was.
 14. Saying yes gets exactly the answer that typing the suggestion would, and so does every line after it.
 15. A yes with no suggestion standing changes nothing.
+16. A game never saves over what something else has written to its file. README.md gives the one instant in which that can be missed.
 
 ## Other rules
 - Little words never trade. "A", "the", "of", "and" and their kind stay put, so that a pack of lies becomes a lack of pies, and a cat in a hat never becomes "at kin a hat".
@@ -58,4 +59,4 @@
 - A written customer who hasn't been yet comes as the list now has them. One who was added comes after the others of their level.
 - A new shop is saved as it opens, so it keeps its seed even if nothing is typed, and the next visit gets the greeting.
 - A line that changes nothing, such as `shop` or `help`, is answered even if the shop could no longer be saved.
-- If a shop's file is removed during a game, the next save puts it back. If another file has taken its place, the game stops and leaves that one alone.
+- If a shop's file is removed during a game, the next save puts it back. If another file has taken its place, or its bytes have changed, the next save stops the game and leaves the file alone. Touching it, or writing the same bytes into it, is no change.

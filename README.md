@@ -54,9 +54,10 @@ This keeps the shop in a file, so each player can have their own. If the file is
 Each line is saved before it's answered, so it's safe to close the window. The game says why on standard error, leaves the file as it was, and exits with status 2 if:
 - the file can't be read, isn't a shop, or has been cut short or damaged
 - another game has that shop open
+- it has something to save, and finds that another file has taken the shop's place, or that something else has changed its contents
 - the shop can't be saved, as when you may not write the file or its folder
 
-A disk that fails in the very last step of a save may have kept the line that got no answer. A game that's killed during a save may leave a hidden file beside the shop, which the next visit clears away. A shop from a build that had no `yes` still opens, but once it has changed, such a build takes it for damaged.
+The game looks at the file just before it puts the new one in its place, so a change in that very instant of a save can be missed, and lost. A disk that fails in the very last step of a save may have kept the line that got no answer. A game that's killed during a save may leave a hidden file beside the shop, which the next visit clears away. A shop from a build that had no `yes` still opens, but once it has changed, such a build takes it for damaged.
 
 You can edit words/ and build again. What was delivered keeps its name and its trick, and nobody comes in wanting a thing of that name. A waiting customer goes home if their order no longer gets their wish, or fails the checks below. A suggestion is dropped if it now breaks a rule of the next section. Customers are told apart by name: one who has been doesn't come again, one whom you add comes before any more made-up ones, and one whom you remove never arrives.
 
@@ -96,6 +97,7 @@ These hold for a kept shop. They're about the record that the game makes of itse
 - If anyone is waiting in a restored game, it's the customer who was, with the same plea and a wish of the same name. The claims above hold for that game too, so the order that their wish is made from serves them.
 - A restored game has the saved suggestion or none. It has none if the suggestion, or what it now slips to, has a word that's off limits or a number before anything but a plural. That no other is dropped is only tested.
 - Before it answers any line but `quit`, the game makes a record and asks for it to be saved. If that fails, the line gets no answer.
+- A save replaces or removes the file only if its latest look found nothing changed. That the look notices every change is only tested.
 
 ## What's checked as each wish is made
 A customer's order has to slip to something that he can deliver, and have only sounds that he knows. Neither the order nor the wish may have a word that's off limits, or a number before anything but a plural. The customers in words/customers.txt are checked as the program is built, and one that fails stops the build. The made-up ones who follow are checked as they come in, and a waiting customer is checked again when a kept shop opens.
@@ -111,7 +113,7 @@ A customer's order has to slip to something that he can deliver, and have only s
 - Which of two equally good spellings he takes. His whole answer is compared with a slow model's.
 - When customers come, how hard they are, that none comes twice from one visit to the next, and the tea parties.
 - That stopping and coming back changes no answer, and sends nobody home and drops no suggestion unless the lists have changed. That's tested with generated games that are saved and read back before every line.
-- The greeting, and the file: that an older shop opens, that damage is refused, that one game has it at a time, and that a kill, a power cut or a failing disk loses nothing that was seen.
+- The greeting, and the file: that an older shop opens, that damage is refused, that one game has it at a time, that what something else writes there is left alone, and that a kill, a power cut or a failing disk loses nothing that was seen.
 - That a shop of 5,000 deliveries opens and answers an order within half a second.
 - What editing the lists does to a kept shop. slow/edited_lists.sh tries it on real builds, and is run by hand.
 - That the Dormouse has an idea at all, and that it keeps one of the player's words.

@@ -2,7 +2,8 @@
 //
 // The lock is on the file itself, so it covers every path that leads there, and nothing is left
 // beside it. But a save puts a new file in the old one's place. So the new one is locked before it
-// gets the name, and a game only ever replaces the file that it has locked.
+// gets the name, and a game only ever replaces the file that it has locked. Other programs ignore
+// the lock, so the file also has to have the bytes that the game left there.
 import file_changes { SaveOptions }
 import file_details
 import io
@@ -32,7 +33,8 @@ pub Trouble is Shown {
 pub type ShopFile {
   path: Path,
   locked: io.File? = none,  // It's none until a missing file has been saved.
-  contents: List<u8> = [],  // The game that it holds, as this build would write it.
+  on_disk: List<u8> = [],   // The bytes that this game found there, or last left there.
+  contents: List<u8> = [],  // The game that they hold, as this build would write it.
 }
 
 // Returns the game that the file holds too, which is none if it's missing or empty.
@@ -42,10 +44,10 @@ pub fn ShopFile.open(path: Path) -> (ShopFile, SavedGame?) fails Trouble {
     if error.reason is not :missing { fail Trouble.cant_open(error.reason) }
   }
 
-  if file.contents.is_empty() { return (file, none) }
+  if file.on_disk.is_empty() { return (file, none) }
 
-  saved = shop_format.decode(file.contents) catch reason { fail Trouble.unreadable(reason) }
-  file.replace(copy file.contents)           // This shows at once whether the shop can be saved.
+  saved = shop_format.decode(file.on_disk) catch reason { fail Trouble.unreadable(reason) }
+  file.replace(copy file.on_disk)            // This shows at once whether the shop can be saved.
   file.contents = shop_format.encode(saved)  // An older build's bytes differ, but that's no change.
   (file, saved)
 }
@@ -59,7 +61,7 @@ fn ShopFile.lock_and_read(edit self) {
     fail Trouble.unreadable(:not_a_shop)
   }
 
-  @contents = file.read_all()
+  @on_disk = file.read_all()
   @locked = file
 }
 
@@ -74,26 +76,36 @@ fn ShopFile.replace(edit self, take contents: List<u8>) fails Trouble {
 }
 
 fn ShopFile.write(edit self, contents: [u8]) {
+  // Nothing is replaced or removed unless the latest look found it as this game left it.
+  claim before file_changes.PendingFile.commit(_) { last ShopFile.is_untouched returned true }
+  claim before io.remove(_, _) { last ShopFile.is_untouched returned true }
+
   // A missing file starts out empty, so that there's something to lock.
   is_missing = io.stat(@path) is none
   if is_missing {
-    made = open_locked(@path, create: true)
-    if made.size() > 0 { fail Trouble.replaced }
-    @locked = made
+    @locked = open_locked(@path, create: true)
+    @on_disk = []
   }
 
-  if not @has_lock() { fail Trouble.replaced }
+  if not @is_untouched() { fail Trouble.replaced }
 
   target = file_details.resolve_link(@path)
-  @locked = save_locked(target, contents) catch e {
-    if is_missing { io.remove(target) }
+  @locked = @save_locked(target, contents) catch e {
+    if is_missing and @is_untouched() { io.remove(target) }
     fail e
   }
+
+  @on_disk = copy contents
 }
 
-// Says whether the path still leads to the file that this game has locked.
-fn ShopFile.has_lock(self) -> Bool {
-  @locked is some(file) and io.stat(@path) is some(found) and file.stat().is_same_file(found)
+// Says that the path leads to nothing, or else to the file that this game has locked, with the
+// bytes that it left there.
+fn ShopFile.is_untouched(self) -> Bool {
+  found = io.stat(@path) else return true
+  @locked is some(file)
+    and file.stat().is_same_file(found)
+    and found.size == @on_disk.size  // Some other file may be far too large to read.
+    and file.read_all() == @on_disk
 }
 
 fn open_locked(path: Path, create: Bool) -> io.File {
@@ -104,11 +116,15 @@ fn open_locked(path: Path, create: Bool) -> io.File {
 }
 
 // Saves as `io.save` does, and returns the new file.
-fn save_locked(path: Path, contents: [u8]) -> io.File {
-  file_details.with_parent(path, (folder, name) => {
+fn ShopFile.save_locked(self, target: Path, contents: [u8]) -> io.File {
+  file_details.with_parent(target, (folder, name) => {
     file_changes.with_uncommitted_file_in(folder, name, SaveOptions {}, pending => {
       lock(pending.file, :shared)
       pending.file.write_at(0, contents) catch reason { fail folder.error(name, reason) }
+
+      // Syncing is the slow part of a commit, so it's done before the last look at the old file.
+      if Disk.sync(pending.file, true) is :failed(reason) { fail folder.error(name, reason) }
+      if not @is_untouched() { fail Trouble.replaced }
       pending.commit()
 
       // The pending file is about to be closed, so a second handle has to share its lock.
