@@ -174,6 +174,25 @@ test "a ewe is shown to have the sound that it was given" {
   expect game.say("yummy goo").contains("[y]ummy [g]oo -> [g]ummy [(y)]ewe")
 }
 
+// Returns how the shop lists what this order gets in a new game, without its trick.
+fn listed_for(line: Str) -> Text {
+  var game = Game.new(1)
+  _ = game.say(line)
+  between(game.say("shop"), "* ", ",")
+}
+
+test "a word before and has to name a thing, unless it leads on to a describing word" {
+  expect listed_for("A whale and pig") == "a pail and wig"
+  expect listed_for("a whale or pig") == "a pail or wig"
+  expect listed_for("a crane and plum") == "a plane and crumb"
+  expect listed_for("A bed and rug") == "a slip that said \"a red and bug\""
+  expect listed_for("a purple and elephant") == "a slip that said \"a purple and elephant\""
+
+  expect listed_for("a black and white cat") == "a black and white cat"
+  expect listed_for("a whale and pig hat") == "a pale and wig hat"
+  expect listed_for("peas and carrots") == "keys and parrots"
+}
+
 test "an order may have 100 words, counting little words but not manners" {
   longest = "cozy nook ".repeat(50)
   var game = Game.new(1)
