@@ -176,12 +176,16 @@ fn model_rank(result: Phrase) -> (Bool, Int) {
 
     if word.gag is not none { describing = 5 }
 
-    is_last = at == result.words.size - 1
+    // What links the words from here on has to be "and" or "or", until two stand side by side.
+    onward = result.gaps[at + 1..result.words.size].map(gap => gap.join(" "))
+    may_describe = onward.first_where(next => next is not "and" | "or") == ""
     link = result.gaps[at + 1].join(" ")
-    points = match link[..] {
-      "" if not is_last => describing
-      "and" if not is_last => max(naming, describing)
-      else => naming
+    points = if not may_describe {
+      naming
+    } else if link == "" {
+      describing
+    } else {
+      max(naming, describing)
     }
 
     if points == 0 or link == "a" { is_thing = false }
@@ -191,7 +195,7 @@ fn model_rank(result: Phrase) -> (Bool, Int) {
   (is_thing, total)
 }
 
-const links: List<Text> = ["", "", "", "", "", "of", "and", "a", "in a"]
+const links: List<Text> = ["", "", "", "", "", "of", "and", "and", "or", "a", "in a"]
 
 fn check_against_model(words: [Text], edit rng: random.Rng) {
   var line = ""

@@ -46,14 +46,14 @@ spec fn is_joiner(little: Str) -> Bool {
 // A thing may stand anywhere, since one thing can describe another.
 spec fn makes_sense(phrase: Phrase, at: Int) -> Bool {
   word = phrase.words.get(at) else return false
-  word.thing is not none or (word.gag is not none and may_describe(phrase, at))
+  word.thing is not none or (word.gag is not none and may_describe(phrase.gaps, at))
 }
 
 pub spec fn word_score(phrase: Phrase, at: Int) -> Int {
   word = phrase.words.get(at) else return 0
   max(
     if may_name(phrase, at) { naming_score(word) } else { 0 },
-    if may_describe(phrase, at) { describing_score(word) } else { 0 },
+    if may_describe(phrase.gaps, at) { describing_score(word) } else { 0 },
   )
 }
 
@@ -62,11 +62,14 @@ spec fn may_name(phrase: Phrase, at: Int) -> Bool {
   at == phrase.words.size - 1 or (phrase.gaps.get(at + 1) is some(gap) and gap.size > 0)
 }
 
-// It may describe one if another word follows it, with no more than "and" or "or" between them.
-spec fn may_describe(phrase: Phrase, at: Int) -> Bool {
-  at < phrase.words.size - 1
-    and phrase.gaps.get(at + 1) is some(gap)
-    and (gap.size == 0 or (gap.size == 1 and gap[0] is "and" | "or"))
+// It may describe one if another word follows straight after it. With a lone "and" or "or" between
+// them, it may only if that word may too.
+pub spec fn may_describe(gaps: [List<Text>], at: Int) -> Bool {
+  decreases gaps.size - at
+
+  if not (0 <= at < gaps.size - 2) { return false }
+  gap = gaps[at + 1]
+  gap.size == 0 or (gap.size == 1 and gap[0] is "and" | "or" and may_describe(gaps, at + 1))
 }
 
 spec fn naming_score(word: Word) -> Int {

@@ -20,6 +20,15 @@ pub fn Delivery.of(phrase: Phrase) -> Delivery {
   claim (result is :ware(_)) == ranking.names_a_thing(phrase)
   claim if result is :ware(ware) { ware.words == phrase.words }
 
+  // A word that names nothing is delivered only if there's a later one for it to describe, which
+  // stands straight after another word.
+  claim if result is :ware(_) {
+    every at, word in phrase.words {
+      word.thing is not none
+        or any later in at + 1..phrase.words.size { phrase.gaps[later].size == 0 }
+    }
+  }
+
   if not phrase.is_deliverable() { return :note(phrase.text()) }
 
   noun = main_noun(phrase)
