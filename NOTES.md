@@ -6,7 +6,7 @@
 ## Rules that must always hold
 1. A slip moves only opening sounds. None is added or lost, and the rest of each word stays as it was.
 2. Every word that comes out of a slip is in his vocabulary, and none of those is unfit for a child.
-3. If any slip names something that he can deliver, he picks such a slip, and the most picturable of them.
+3. Whatever he delivers is a thing, or several. If any slip names one, he picks such a slip, and the most picturable of them.
 4. He gets my order right when no real swap exists, and only then.
 5. Whatever he delivers stays in the shop, with the name and the trick that it came with. If the shop is kept, whatever I saw delivered is there next time, however the game ended and whatever was done to the lists.
 6. Every customer can be satisfied by ordering backward, and never by asking outright, nor by anything but the thing that they wished for.
@@ -38,7 +38,8 @@
 - A plural is handed over with no article, unless the order starts with "a dozen", "a hundred", "a thousand" or "a million". The shop counts it as the same thing either way, and lists it as it first came.
 - A phrase is deliverable if it's a thing, with any describing words before it, or several such joined by words like "of" and "and".
 - A phrase's picturability is the sum of its words' scores. A word that names a thing scores 7 for a creature, 6 for a person, 5 for food, a garment or a vehicle, 4 for an object, a plant or a part of the body, 3 for a place, stuff or weather, 2 for a noise, and 1 for a notion or an unknown word.
-- A describing word scores 5. A thing that describes another, as in "bunny phone", scores half of its own score, rounded up, or 1 if it's plural. A word before a lone "and" or "or" may name or describe, whichever scores more. A word that makes no sense where it stands scores 0.
+- A describing word scores 5. A thing that describes another, as in "bunny phone", scores half of its own score, rounded up, or 1 if it's plural. A word that makes no sense where it stands scores 0.
+- A word before a lone "and" or "or" may describe only if the next word stands where it may describe too, as in "a black and white cat". It then names or describes, whichever scores more. Otherwise it has to name a thing, and scores as that thing.
 - Of equal slips, he takes the leftmost trade, and a hop last. Trades that start at the same word go by their second. Hops go from left to right too, with the one that passes sounds rightward first. The same order always gets the same slip.
 - A line is a command only if that's all that is left once its manners are dropped, so "a hint of mint" is an order. "Hello" or "hi" gives help only when it's alone on its line.
 - Commands have other names: "look", "look around" and "inventory" for `shop`, "ideas" and "an idea" for `idea`, "ok" and "okay" for `yes`, "a hint" for `hint`, "skip" and "customer" for `next`, "?" for `help`, and "exit", "bye" and "goodbye" for `quit`.

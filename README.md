@@ -77,7 +77,7 @@ These hold for any order and any vocabulary. A swap is a trade between any two w
 - Every word that a slip leaves is in his vocabulary, apart from little words such as "of", which stay where they were.
 - He slips whenever a real swap exists, and gets the order right otherwise.
 - If any real swap names something that he can deliver, he picks the most picturable of those. Otherwise he picks the most picturable of them all. No other spelling of the words that slipped would have done better.
-- What's deliverable, and how picturable, is as NOTES.md says. The proof uses its own copy of those rules, in src/ranking.stet.
+- What's deliverable, and how picturable, is as NOTES.md says. The proof uses its own copy of those rules, in src/ranking.stet. So a word that names no thing is delivered only if a later word is there for it to describe, and never as in "a pale and wig".
 - Of equal swaps, he takes the leftmost trade, and a hop last.
 
 These hold for every command of a visit.

@@ -44,16 +44,19 @@ pub fn Phrase.read(spellings: [Text], vocabulary: Vocabulary) -> Phrase {
 pub fn Phrase.sounds(self) -> List<Sound> { @words.map(word => word.sound) }
 
 // The job that a word has in a phrase. In "big cat in a black and white hat", "cat" and "hat" are
-// naming, "big" and "white" are describing, and "black" could be doing either.
+// naming, "big" and "white" are describing, and "black" could be doing either. In "pail and wig",
+// both words are naming.
 pub type Slot = describing | naming | either
 
 pub fn Phrase.slot(self, at: Size) -> Slot {
   require at < @words.size
+  claim (result != :naming) == ranking.may_describe(@gaps, at)
+  claim (result == :describing) == (at < @words.size - 1 and @gaps[at + 1].size == 0)
 
   if at == @words.size - 1 { return :naming }
   match @gaps[at + 1] {
     [] => :describing
-    ["and"] | ["or"] => :either
+    ["and"] | ["or"] if @slot(at + 1) != :naming => :either
     else => :naming
   }
 }

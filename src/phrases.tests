@@ -68,16 +68,20 @@ test "each kind of thing has its own score, and half of that when it describes a
 }
 
 test score {
-  "nosy cat"         => 12  // 5 + 7
-  "cooks cat"        => 8   // 1 + 7
-  "took cat"         => 7   // 0 + 7
-  "cat nosy"         => 4   // 4 + 0
-  "nosy of cats"     => 7   // 0 + 7
-  "cook of cats"     => 13  // 6 + 7
-  "cook and cat"     => 13  // 6 + 7
-  "nosy or rude cat" => 17  // 5 + 5 + 7
-  "nosy and a cat"   => 7   // 0 + 7
-  "the"              => 0
+  "nosy cat"                 => 12  // 5 + 7
+  "cooks cat"                => 8   // 1 + 7
+  "took cat"                 => 7   // 0 + 7
+  "cat nosy"                 => 4   // 4 + 0
+  "nosy of cats"             => 7   // 0 + 7
+  "cook of cats"             => 13  // 6 + 7
+  "cook and cat"             => 13  // 6 + 7
+  "nosy or rude cat"         => 17  // 5 + 5 + 7
+  "nosy and a cat"           => 7   // 0 + 7
+  "nosy and cat"             => 7   // 0 + 7
+  "orange or cat"            => 12  // 5 + 7
+  "red or nosy and rude cat" => 22  // 5 + 5 + 5 + 7
+  "red or nosy and cat"      => 7   // 0 + 0 + 7
+  "the"                      => 0
 }
 
 test "an article may start a thing, and a joiner may link two, but not the other way around" {

@@ -29,6 +29,7 @@ test "no other plural gets an a" {
 test "the main noun comes before any joiner" {
   expect ware("black and white cat in a hat").noun == "cat"
   expect ware("keys and parrots").noun == "keys"
+  expect ware("orange and pig") is Ware { noun: "orange", gag: "attracting the Dormouse", .. }
 }
 
 test "the describing words supply the gag" {
