@@ -193,6 +193,22 @@ test "a word before and has to name a thing, unless it leads on to a describing 
   expect listed_for("peas and carrots") == "keys and parrots"
 }
 
+test "these, those, their and its stay put, and what's ordered with them is delivered" {
+  for (line, thing) in [
+    ("Those bees", "bees"),
+    ("their hen", "a hen"),
+    ("its hat", "a hat"),
+    ("can I have those shoes?", "shoes"),
+  ] {
+    var game = Game.new(1)
+    expect game.say(line).contains("said the Hatter, and stopped.") and listed_for(line) == thing
+  }
+
+  expect listed_for("These funny bones") == "bunny phones"
+  var game = Game.new(1)
+  expect game.say("Those") == what
+}
+
 test "an order may have 100 words, counting little words but not manners" {
   longest = "cozy nook ".repeat(50)
   var game = Game.new(1)
