@@ -227,6 +227,25 @@ test "he matches it where there's most to choose between" {
   for _ in 0..250 { check_against_model(close_words, edit rng) }
 }
 
+// Every word that points at a thing or says whose it is.
+const pointers = "this that these those my your his her its our their"
+
+test "a word that points is as little as the, wherever it stands, and no slip makes one" {
+  pointer = each(pointers.words().list())
+  expect standard.find(pointer) is none
+
+  var rng = random.new(1)
+  for _ in 0..100 {
+    var typed = List.filled_by(rng.between(1, 3), _ => close_words[rng.below(close_words.size)])
+    typed.insert(rng.below(typed.size + 1), "the")
+    line = typed.join(" ")
+    plain = mishear(phrase(line), standard)?.phrase else phrase(line)
+    order = phrase(line.replace("the", pointer))
+    pointed = mishear(order, standard)?.phrase else order
+    expect pointed.words == plain.words and pointed.is_deliverable() == plain.is_deliverable()
+  }
+}
+
 // The claims start from the words that he heard. This starts from the letters that were typed.
 test "a word whose opening stays put comes out as it was typed" {
   var rng = random.new(each(0..4))

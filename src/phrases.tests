@@ -85,7 +85,7 @@ test score {
 }
 
 test "an article may start a thing, and a joiner may link two, but not the other way around" {
-  for article in "a an the some one my your his her our this that".words() {
+  for article in "a an the some one my your his her our this that these those their its".words() {
     expect phrase("{article} cat in {article} hat").is_deliverable()
     expect not phrase("cat {article} hat").is_deliverable()
   }

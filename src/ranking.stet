@@ -35,7 +35,7 @@ pub proof fn word_by_word(phrase: Phrase, other: Phrase) {
 
 spec fn is_article(little: Str) -> Bool {
   little is "a" | "an" | "the" | "some" | "one" | "my" | "your" | "his" | "her" | "our" | "this"
-    | "that"
+    | "that" | "these" | "those" | "their" | "its"
 }
 
 spec fn is_joiner(little: Str) -> Bool {
