@@ -22,7 +22,7 @@
 16. A game never saves over what something else has written to its file. README.md gives the one instant in which that can be missed.
 
 ## Other rules
-- Little words never trade. "A", "the", "of", "and" and their kind stay put, so that a pack of lies becomes a lack of pies, and a cat in a hat never becomes "at kin a hat".
+- Little words never trade. "A", "the", "this", "those", "their", "its", "of", "and" and their kind stay put, so that a pack of lies becomes a lack of pies, and a cat in a hat never becomes "at kin a hat". No slip makes one, and he doesn't take one as the rhyme for an unknown word.
 - A hop takes three words in a row, not counting little words. Two words can trade from any distance.
 - If the only real swaps name nothing that he can deliver, he still slips. He writes the result on a slip of paper, and pins that up.
 - Customers leave their things in the shop, and each finds a reason to.

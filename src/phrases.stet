@@ -6,7 +6,8 @@ import ./vocabulary { Thing, Vocabulary, Word }
 
 // These are the little words, which take no part in a slip.
 const articles: List<Text> =
-  "a an the some one my your his her our this that".words().map(word => copy word)
+  "a an the some one my your his her our this that these those their its".words()
+    .map(word => copy word)
 
 const joiners: List<Text> =
   "of and or with in on at to for from under by".words().map(word => copy word)

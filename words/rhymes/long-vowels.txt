@@ -26,7 +26,7 @@ IY S: cease fleece geese grease niece peace piece; IY SH: leash quiche=K
 IY S T: beast east feast least priest yeast
 IY T: beat beet bleat cheat eat feet fleet greet heat meat meet neat seat sheet sleet street sweet treat tweet wheat
 IY TH: heath teeth wreath; IY V: eve heave leave sleeve weave; IY V Z: leaves thieves
-IY Z: breeze cheese ease freeze please seize sneeze squeeze tease these=DH wheeze
+IY Z: breeze cheese ease freeze please seize sneeze squeeze tease wheeze
 AY: bye buy cry dry dye eye fly fry guy high i lie pie pry rye shy sigh sky sly spy sty thigh tie try why
 AY D: bride dried fried glide guide hide pride ride side slide stride tide tied wide
 AY F: knife life wife; AY V Z: knives wives
@@ -52,7 +52,7 @@ OW P: cope hope mope nope pope rope scope slope soap
 OW S: close dose gross; OW S T: boast coast ghost host most post roast toast
 OW T: bloat boat coat float gloat goat moat note oat quote stoat throat vote wrote
 OW V: clove cove drove grove stove wove
-OW Z: chose clothes doze froze goes hose knows nose pose prose rose those=DH
+OW Z: chose clothes doze froze goes hose knows nose pose prose rose
 UW: blew blue boo brew chew clue coo crew dew do drew ewe=Y few=F.Y flew flu glue gnu goo grew knew moo new pew=P.Y queue=K.Y screw shoe shrew stew threw through too true two=T view=V.Y who=HH yew you zoo
 UW B: cube=K.Y tube; UW CH: pooch smooch; UW F: goof proof roof spoof; UW JH: huge=HH.Y stooge
 UW D: brood chewed crude dude food glued mood rude stewed; UW K: duke fluke
@@ -86,7 +86,7 @@ AA R F: scarf; AA R V Z: scarves; AA R JH: barge charge large
 AA R K: ark bark dark lark mark park shark spark
 AA R M: arm charm farm harm; AA R N: barn darn yarn; AA R P: carp harp sharp tarp
 AA R T: art cart chart dart heart part smart start tart; AA R V: carve starve
-EH R: air bare bear blare care chair dare fair flare glare hair hare heir= lair mare pair pear rare scare share snare spare square stair stare tear their=DH there=DH wear where
+EH R: air bare bear blare care chair dare fair flare glare hair hare heir= lair mare pair pear rare scare share snare spare square stair stare tear there=DH wear where
 EH R D: scared shared
 IH R: beer cheer clear dear deer ear fear gear hear here near peer pier rear smear sneer spear sphere steer year
 IH R D: beard feared weird
