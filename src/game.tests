@@ -209,6 +209,28 @@ test "these, those, their and its stay put, and what's ordered with them is deli
   expect game.say("Those") == what
 }
 
+test "one stays in a thing's name, with an a only if the player said a or an" {
+  (line, name) = each(
+    ("A one-eyed pirate", "a one eyed pirate"),
+    ("an one-eyed pirate", "a one eyed pirate"),
+    ("One hundred cats", "one hundred cats"),
+    ("the one ring", "one ring"),
+    ("a one-ton bag", "a one bun tag"),
+  )
+  var game = Game.new(1)
+  expect game.say(line).contains(" {name}. ") and listed_for(line) == name
+  expect game.say("funny bone").contains("he {name.trim_prefix("a ")}")
+}
+
+test "one flat cap gets one cat flap, and serves the Cheshire Cat" {
+  var game = Game.new(1)
+  _ = game.say("next")
+  expect game.say("one cat flap").contains("You can't just ASK him for it")
+  reply = game.say("one flat cap")
+  expect reply.contains(" one cat flap. ")
+  expect reply.contains("\"The very thing!\" cried the Cheshire Cat")
+}
+
 test "an order may have 100 words, counting little words but not manners" {
   longest = "cozy nook ".repeat(50)
   var game = Game.new(1)

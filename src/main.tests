@@ -247,6 +247,16 @@ test "the nosy cook is still there next time, and the third order brings the Cat
   })
 }
 
+test "the one eyed pirate still has his one next time" with scenarios {
+  with_game(() => {
+    _ = visit("A one-eyed pirate", kept)
+    second = visit("funny bone\nshop", kept)
+    expect second.contains("Behind him, the one eyed pirate was still")
+    expect between(second, "[b]unny", "the shop held:").contains("he one eyed pirate")
+    expect second.contains("* a one eyed pirate,")
+  })
+}
+
 test "a customer and their hints carry on, whatever the seed" with scenarios {
   with_game(() => {
     _ = visit("next\nhint", kept)
