@@ -338,15 +338,58 @@ test "what's in the shop figures in the next order's story, whether or not that 
   expect game.say(line).contains("That made 2.")
 }
 
-// Plays the step, and returns the answer.
-fn Game.play(edit self, step: Step) -> Text {
+fn Game.line_for(self, step: Step) -> Text {
   wish = @counter.customer()?.wish
   match step {
-    :order(order) => @say(order.line)
-    :backward => @say(wish?.order.text() else "idea")
-    :outright => @say(wish?.ware.a() else "shop")
-    :hint => @say("hint")
-    :next => @say("next")
+    :order(order) => order.line
+    :backward => wish?.order.text() else "idea"
+    :outright => wish?.ware.a() else "shop"
+    :hint => "hint"
+    :next => "next"
+  }
+}
+
+// Plays the step, and returns the answer.
+fn Game.play(edit self, step: Step) -> Text { @say(@line_for(step)) }
+
+fn without_articles(text: Str) -> List<Text> {
+  phrases.spellings(text).filter(word => word is not "a" | "an" | "the" | "some" | "one")
+}
+
+table Front | text: Str {
+  one       | "one"
+  a_one     | "a one"
+  the_one   | "the one"
+}
+
+// One player puts "one" before things, and the other never does.
+test "a thing is the same with one as without, and once it has one, it's never named without" (
+  seed: Int,
+  steps: Steps,
+  front: Front,
+  is_every_time: Bool,
+) {
+  set_time_limit(120s)
+  var plain = Game.new(seed), game = Game.new(seed)
+  for at, step in steps {
+    var line = plain.line_for(step)
+    count = plain.shop.stock.size
+    expected = plain.say(line)
+    if plain.shop.stock.get(count) is some(:ware(_)) and (is_every_time or at % 2 == 0) {
+      line = "{front.text} {line.trim_prefix("a ").trim_prefix("an ")}"
+    }
+
+    reply = game.say(line)
+    expect without_articles(reply) == without_articles(expected)
+    listing = game.say("shop")
+    expect without_articles(listing) == without_articles(plain.say("shop"))
+    if not is_every_time { continue }
+    for delivery in plain.shop.stock {
+      :ware(ware) = delivery else continue
+      expect listing.contains("* one {ware.name},")
+        or (front == :a_one and listing.contains("* a one {ware.name},"))
+      expect not reply.lower_ascii().contains(ware.the())
+    }
   }
 }
 

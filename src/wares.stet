@@ -20,6 +20,9 @@ pub fn Delivery.of(phrase: Phrase) -> Delivery {
   claim (result is :ware(_)) == ranking.names_a_thing(phrase)
   claim if result is :ware(ware) { ware.words == phrase.words }
 
+  // "One" is never dropped from the front of a thing's name.
+  claim if result is :ware(ware) and phrase.gaps[0].has("one") { ware.name.starts_with("one ") }
+
   // A word that names nothing is delivered only if there's a later one for it to describe, which
   // stands straight after another word.
   claim if result is :ware(_) {

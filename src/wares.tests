@@ -26,6 +26,20 @@ test "no other plural gets an a" {
   expect ware("cats and a dozen eggs").a() == "cats and a dozen eggs"
 }
 
+test "one stays at the front of any thing, with an a only if the player said a or an" {
+  before = each("", "a", "an", "the", "some", "my", "those")
+  a = if before is "a" | "an" { "a " } else { "" }
+  for rest in [
+    "cat", "owl", "mud", "ukulele", "eyed cat", "one cat", "hundred cats", "cat in one hat",
+  ] {
+    made = ware("{before} one {rest}")
+    expect made.a() == "{a}one {rest}" and made.the() == "the one {rest}"
+  }
+
+  expect ware("{before} one eyed cats").a() == "one eyed cats"
+  expect ware("{before} one horned rhinoceros").was() == if a == "" { "were" } else { "was" }
+}
+
 test "the main noun comes before any joiner" {
   expect ware("black and white cat in a hat").noun == "cat"
   expect ware("keys and parrots").noun == "keys"
