@@ -20,6 +20,7 @@
 14. Saying yes gets exactly the answer that typing the suggestion would, and so does every line after it.
 15. A yes with no suggestion standing changes nothing.
 16. A game never saves over what something else has written to its file. README.md gives the one instant in which that can be missed.
+17. "One" is never dropped from the front of a thing's name.
 
 ## Other rules
 - Little words never trade. "A", "the", "this", "those", "their", "its", "of", "and" and their kind stay put, so that a pack of lies becomes a lack of pies, and a cat in a hat never becomes "at kin a hat". No slip makes one, and he doesn't take one as the rhyme for an unknown word.
@@ -36,6 +37,8 @@
 - A possessive is heard as the plural that sounds the same, so "cat's" becomes "cats". Any other word with an apostrophe in it, such as "we'll", is unknown.
 - He corrects "a" and "an" before a word that he knows, and leaves them alone before one that he doesn't. An unknown word that ends in "s" may be taken for a plural, but not in an order for "a" or "an" of it.
 - A plural is handed over with no article, unless the order starts with "a dozen", "a hundred", "a thousand" or "a million". The shop counts it as the same thing either way, and lists it as it first came.
+- "One" never trades, but it stays at the front of a thing's name. It has "a" before it only if the player said "a" or "an", and not even then in a plural such as "one eyed cats". Any other article is dropped.
+- For the shop, the Dormouse and the customers, a thing is the same with or without that "one". It's listed as it first came. A slip of paper goes by all of its words.
 - A phrase is deliverable if it's a thing, with any describing words before it, or several such joined by words like "of" and "and".
 - A phrase's picturability is the sum of its words' scores. A word that names a thing scores 7 for a creature, 6 for a person, 5 for food, a garment or a vehicle, 4 for an object, a plant or a part of the body, 3 for a place, stuff or weather, 2 for a noise, and 1 for a notion or an unknown word.
 - A describing word scores 5. A thing that describes another, as in "bunny phone", scores half of its own score, rounded up, or 1 if it's plural. A word that makes no sense where it stands scores 0.

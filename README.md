@@ -79,8 +79,9 @@ These hold for any order and any vocabulary. A swap is a trade between any two w
 - If any real swap names something that he can deliver, he picks the most picturable of those. Otherwise he picks the most picturable of them all. No other spelling of the words that slipped would have done better.
 - What's deliverable, and how picturable, is as NOTES.md says. The proof uses its own copy of those rules, in src/ranking.stet. So a word that names no thing is delivered only if a later word is there for it to describe, and never as in "a pale and wig".
 - Of equal swaps, he takes the leftmost trade, and a hop last.
+- If "one" comes before the first word of a thing that he heard, the thing's name starts with "one".
 
-These hold for every command of a visit.
+These hold for every command of a visit. They tell things apart by their names, less any "one" in front. Taking that off is only tested.
 - Each order, typed or taken by `yes`, adds just what he heard to the shop. No other command adds anything, and none takes anything out.
 - Ordering more than 100 words, or nothing but little words, changes nothing at all.
 - If typing the suggestion that stands would be an order, `yes` gets the same answer and leaves the very same game.

@@ -3,7 +3,7 @@ import ./customers { Customer, Level, SavedCustomer, SavedStreet, Street, hardes
 import ./narrator { Narrator, capitalized, marked }
 import ./party
 import ./shop { Shop }
-import ./wares { Delivery }
+import ./wares { Delivery, Ware }
 
 const orders_before_first_customer = 3
 const orders_between_customers = 1
@@ -52,7 +52,7 @@ pub fn Counter.customer(self) -> Customer? {
 }
 
 pub spec fn Counter.is_waiting_for(self, delivery: Delivery) -> Bool {
-  @state is :serving(customer) and delivery is :ware(ware) and ware == customer.wish.ware
+  @state is :serving(customer) and delivery is :ware(ware) and ware.is_same_as(customer.wish.ware)
 }
 
 // `asked` is what the player's own words named, and `delivery` is what has just joined the shop.
@@ -76,8 +76,8 @@ pub fn Counter.after_order(
       []
     }
     :quiet(_) => @call_next(shop, edit narrator)
-    :serving(customer) if delivery == :ware(customer.wish.ware) => {
-      var reply: List<Text> = [tell_thanks(customer, edit narrator)]
+    :serving(customer) if delivery is :ware(ware) and ware.is_same_as(customer.wish.ware) => {
+      var reply: List<Text> = [tell_thanks(customer, ware, edit narrator)]
       @served += 1
       @state = :quiet(orders_between_customers)
       if @served % customers_per_party == 0 { reply.append(party.tell(shop, edit narrator.rng)) }
@@ -87,7 +87,7 @@ pub fn Counter.after_order(
       )
       reply
     }
-    :serving(customer) if asked == :ware(customer.wish.ware) => [
+    :serving(customer) if asked is :ware(ware) and ware.is_same_as(customer.wish.ware) => [
       "\"You can't just ASK him for it,\" groaned {customer.who}. \"You have to say it backward, "
         + "so that it comes out {customer.wish.ware.name}.\"",
     ]
@@ -140,7 +140,7 @@ pub fn Counter.hint(edit self) -> Text? {
 // Sends away whoever is waiting, and lets in the next customer.
 pub fn Counter.call_next(edit self, shop: Shop, edit narrator: Narrator) -> List<Text> {
   claim @served == old @served
-  claim if @customer() is some(customer) { not shop.holds(customer.wish.ware.name) }
+  claim if @customer() is some(customer) { not shop.holds(customer.wish.ware.bare_name()) }
 
   var reply = List<Text>()
   if @state is :serving(customer) {
@@ -182,8 +182,8 @@ fn tell_entrance(customer: Customer, shop: Shop, edit narrator: Narrator) -> Tex
 }
 
 // Whatever is delivered stays in the shop, so each customer has a reason to leave it behind.
-fn tell_thanks(customer: Customer, edit narrator: Narrator) -> Text {
-  it = customer.wish.ware.the()
+fn tell_thanks(customer: Customer, delivered: Ware, edit narrator: Narrator) -> Text {
+  it = delivered.the()
   excuse = narrator.vary("excuse", [
     "\"Keep {it} for me. I'll call on Tuesday.\" It was never Tuesday in the Hatter's shop.",
     "But {it} wouldn't go through the door, so they arranged visiting hours.",

@@ -73,7 +73,7 @@ pub proof fn outright_misses(wish: Wish, order: Phrase, heard: Slipped?) {
 
 pub data Customer { level: Level, who: Text, plea: Text, wish: Wish }
 
-// The order is saved as the hints give it, and the wish by its name.
+// The order is saved as the hints give it, and the wish by its bare name.
 pub data SavedCustomer { level: Level, who: Text, plea: Text, order: Text, wish: Text }
 
 pub fn Customer.saved(self) -> SavedCustomer {
@@ -82,12 +82,12 @@ pub fn Customer.saved(self) -> SavedCustomer {
     who: @who,
     plea: @plea,
     order: @wish.order.text(),
-    wish: @wish.ware.name,
+    wish: @wish.ware.bare_name(),
   }
 }
 
 pub spec fn Customer.is_as(self, saved: SavedCustomer) -> Bool {
-  @who == saved.who and @plea == saved.plea and @wish.ware.name == saved.wish
+  @who == saved.who and @plea == saved.plea and @wish.ware.bare_name() == saved.wish
 }
 
 // Tries the order again on today's lists. It's none if that no longer gets the customer their wish,
@@ -96,7 +96,7 @@ pub fn Customer.restore(saved: SavedCustomer) -> Customer? {
   claim if result is some(customer) { customer.is_as(saved) }
 
   wish = Wish.checked(Phrase.read(phrases.spellings(saved.order), standard)) catch _ { return none }
-  if wish.ware.name != saved.wish { return none }
+  if wish.ware.bare_name() != saved.wish { return none }
   Customer { level: saved.level, who: saved.who, plea: saved.plea, wish }
 }
 
@@ -156,7 +156,7 @@ pub fn Street.restore(saved: SavedStreet, listed: [Customer] = regulars) -> Stre
 // Returns the regular who is nearest to this level, or a passer-by once they've all been. Nobody
 // wants what the shop already has, so it's none if the shop has everything.
 pub fn Street.next(edit self, level: Level, shop: Shop, edit rng: Rng) -> Customer? {
-  claim if result is some(customer) { not shop.holds(customer.wish.ware.name) }
+  claim if result is some(customer) { not shop.holds(customer.wish.ware.bare_name()) }
 
   // Nobody comes twice, and nobody who has been is forgotten.
   claim if result is some(customer) {
@@ -167,7 +167,7 @@ pub fn Street.next(edit self, level: Level, shop: Shop, edit rng: Rng) -> Custom
 
   // No passer-by comes while a regular could.
   claim every regular in old @line {
-    if not (old @been).has(regular.who) and not shop.holds(regular.wish.ware.name) {
+    if not (old @been).has(regular.who) and not shop.holds(regular.wish.ware.bare_name()) {
       result is some(customer) and (old @line).has(customer)
     }
   }
@@ -179,14 +179,16 @@ pub fn Street.next(edit self, level: Level, shop: Shop, edit rng: Rng) -> Custom
 
 fn Street.next_regular(self, level: Level, shop: Shop) -> Customer? {
   @line
-    .filter(customer => not @been.has(customer.who) and not shop.has_ware(customer.wish.ware.name))
+    .filter(
+      customer => not @been.has(customer.who) and not shop.has_ware(customer.wish.ware.bare_name())
+    )
     .min_by(customer => (customer.level - level).abs())
 }
 
 fn Street.next_passer_by(edit self, shop: Shop, edit rng: Rng) -> Customer? {
   claim @been == old @been
   claim if result is some(customer) {
-    not @been.has(customer.who) and not shop.holds(customer.wish.ware.name)
+    not @been.has(customer.who) and not shop.holds(customer.wish.ware.bare_name())
   }
 
   while @been.has(passer_by_name(@passers_by)) { @passers_by += 1 }
@@ -202,7 +204,7 @@ fn passer_by_name(earlier: Size) -> Text {
 }
 
 fn passer_by(who: Str, shop: Shop, edit rng: Rng) -> Customer? {
-  claim if result is some(customer) { not shop.holds(customer.wish.ware.name) }
+  claim if result is some(customer) { not shop.holds(customer.wish.ware.bare_name()) }
 
   wish = Wish.granted_by(try ideas.any_order(shop, edit rng))
   reasons = [

@@ -78,6 +78,12 @@ test "nobody wants a thing that the shop has with an older trick, but a slip of 
   expect not came.has("the Cheshire Cat") and came.has("the Lamplighter")
 }
 
+test "nor one that the shop has with a one in front" {
+  var rng = random.new(1), street = Street.new(edit rng), shop = Shop.new()
+  shop.add(:ware(ware("one cat flap")))
+  expect not street.names(regulars.size, shop).has("the Cheshire Cat")
+}
+
 test "a regular who is sent away doesn't come back" {
   var rng = random.new(each(0..3)), street = Street.new(edit rng)
   var came = List<Text>()

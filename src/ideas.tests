@@ -44,6 +44,12 @@ test "an idea isn't for a thing that the shop has with an older trick" {
   expect not is_worth_making(phrase("cozy nook"), shop)
 }
 
+test "nor for one that it has with a one in front" {
+  var shop = Shop.new()
+  shop.add(:ware(ware("one nosy cook")))
+  expect not is_worth_making(phrase("cozy nook"), shop)
+}
+
 test "a lead keeps one of the player's words" {
   var rng = random.new(each(0..3))
   expect order_like(phrase("purple cat"), Shop.new(), edit rng)?.words[1].spelling == "cat"

@@ -15,7 +15,7 @@ pub fn about(new: Delivery, asked: Delivery, shop: Shop, edit narrator: Narrator
     return "That made {count + 1}. \"They're very popular,\" said the Hatter."
   }
 
-  if asked is :ware(ware) and shop.count_by_name(asked) > 0 {
+  if shop.first_by_name(asked) is some(:ware(ware)) {
     return "{capitalized(ware.the())}, being in plain view the whole time, looked rather hurt."
   }
 
@@ -29,7 +29,9 @@ pub fn about(new: Delivery, asked: Delivery, shop: Shop, edit narrator: Narrator
 
   // Now and then, something else is still up to its old trick.
   bystander = shop.stock[narrator.rng.below(shop.stock.size)]
-  if bystander.name() != older.name() and bystander is :ware(ware) and narrator.rng.chance(0.5) {
+  if bystander.bare_name() != older.bare_name()
+      and bystander is :ware(ware)
+      and narrator.rng.chance(0.5) {
     return "{joke} Meanwhile, {ware.the()} {ware.was()} still {ware.gag}."
   }
 

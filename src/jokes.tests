@@ -36,3 +36,8 @@ test "a dozen are the same thing in a joke, with or without their a" {
   expect joke(["a dozen cots", "dozen cots"], "cat") is some(text)
     and not text.contains("Meanwhile")
 }
+
+test "a thing that's hurt goes by the name that it came with" {
+  (kept, asked) = each(("one nosy cook", "nosy cook"), ("nosy cook", "one nosy cook"))
+  expect joke([kept], "cozy nook", asked) is some(hurt) and hurt.starts_with("The {kept},")
+}

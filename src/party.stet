@@ -7,7 +7,7 @@ import ./wares { Ware }
 pub fn tell(shop: Shop, edit rng: Rng) -> List<Text> {
   var guests = List<Ware>()
   for delivery in shop.stock {
-    if delivery is :ware(ware) and not guests.any(guest => guest.name == ware.name) {
+    if delivery is :ware(ware) and not guests.any(guest => guest.bare_name() == ware.bare_name()) {
       guests.push(ware)
     }
   }

@@ -7,8 +7,8 @@ test "each guest gets one part that suits it" {
     == "It was held in the cozy nook. The nosy cook poured. Everyone had a slice of the sticky pie."
 }
 
-test "a dozen eggs are one guest, with or without their a" {
+test "a dozen eggs are one guest, with or without their a or their one" {
   var shop = Shop.new(), rng = random.new(1)
-  for line in ["a dozen eggs", "dozen eggs"] { shop.add(:ware(ware(line))) }
+  for line in ["a dozen eggs", "dozen eggs", "one dozen eggs"] { shop.add(:ware(ware(line))) }
   expect tell(shop, edit rng)[1] == "Everyone had a slice of the dozen eggs."
 }

@@ -18,15 +18,16 @@ pub fn Shop.add(edit self, take delivery: Delivery) {
 
 pub fn Shop.saved(self) -> Shop { Shop { stock: @stock.map(kept => kept.without_words()) } }
 
-// It goes by the name, since a thing that came before the lists were edited may differ in all else.
-pub spec fn Shop.holds(self, name: Str) -> Bool {
-  any kept in @stock { kept is :ware(ware) and ware.name == name }
+// It goes by the bare name, since a thing that came before the lists were edited may differ in all
+// else.
+pub spec fn Shop.holds(self, bare_name: Str) -> Bool {
+  any kept in @stock { kept is :ware(ware) and ware.bare_name() == bare_name }
 }
 
-pub fn Shop.has_ware(self, name: Str) -> Bool {
-  claim result == @holds(name)
+pub fn Shop.has_ware(self, bare_name: Str) -> Bool {
+  claim result == @holds(bare_name)
 
-  @stock.any(kept => kept is :ware(ware) and ware.name == name)
+  @stock.any(kept => kept is :ware(ware) and ware.bare_name() == bare_name)
 }
 
 pub fn Shop.count_by_name(self, delivery: Delivery) -> Size {
@@ -34,8 +35,14 @@ pub fn Shop.count_by_name(self, delivery: Delivery) -> Size {
   @stock.count(kept => entry_for(kept) == wanted)
 }
 
+// Returns the same thing as it first came, if the shop has it.
+pub fn Shop.first_by_name(self, delivery: Delivery) -> Delivery? {
+  wanted = entry_for(delivery)
+  @stock.first_where(kept => entry_for(kept) == wanted)
+}
+
 // Once the lists have been edited, a slip of paper may have the name of a thing. It isn't one.
-fn entry_for(delivery: Delivery) -> (Bool, Text) { (delivery is :ware(_), delivery.name()) }
+fn entry_for(delivery: Delivery) -> (Bool, Text) { (delivery is :ware(_), delivery.bare_name()) }
 
 // Returns how many different things the listing has.
 pub fn Shop.entry_count(self) -> Size { Set.of(@stock.map(entry_for)).size }

@@ -7,7 +7,7 @@ import ./vocabulary { Form, Kind, Word }
 pub type Delivery = ware(Ware) | note(Text)
 
 pub data Ware {
-  name: Text,      // "nosy cook"
+  name: Text,      // "nosy cook", or "one eyed pirate"
   article: Text?,  // "a"
   noun: Text,      // "cook"
   kind: Kind,
@@ -37,18 +37,12 @@ pub fn Delivery.of(phrase: Phrase) -> Delivery {
   noun = main_noun(phrase)
   thing = noun.thing else panic("the main noun of a deliverable phrase names a thing")
   form: Form = if noun.is_stranger() and asks_for_one(phrase) { :singular } else { thing.form }
-  article: Text? = match form {
-    :singular => phrase.a_or_an(0)
-    :uncounted => "some"
-    :plural if phrase.has_a_or_an(0) and is_count(phrase.words[0]) => phrase.a_or_an(0)
-    :plural => none
-  }
-
-  name = Phrase { ..phrase, gaps: [[]] + phrase.gaps[1..] }.text()
+  ones = "one ".repeat(phrase.gaps[0].count(little => little == "one"))
+  name = ones + Phrase { ..phrase, gaps: [[]] + phrase.gaps[1..] }.text()
   gag = gag_of(phrase) else idle_gag(thing.kind)
   :ware(Ware {
     name,
-    article,
+    article: article_for(phrase, form),
     noun: noun.spelling,
     kind: thing.kind,
     form,
@@ -57,9 +51,23 @@ pub fn Delivery.of(phrase: Phrase) -> Delivery {
   })
 }
 
+fn article_for(phrase: Phrase, form: Form) -> Text? {
+  if form == :plural and not (says_a(phrase) and is_count(phrase.words[0])) { return none }
+  if phrase.gaps[0].has("one") {
+    return if says_a(phrase) { "a" } else { none }
+  }
+
+  if form == :uncounted { "some" } else { phrase.a_or_an(0) }
+}
+
+// True of "an owl" and "a one eyed owl".
+fn says_a(phrase: Phrase) -> Bool {
+  phrase.gaps[0].last_where(little => little != "one") is some("a" | "an")
+}
+
 // True of "a rhinoceros", which only looks like a plural, and not of "a dozen tulips".
 fn asks_for_one(phrase: Phrase) -> Bool {
-  phrase.has_a_or_an(0) and not phrase.words.any(word => is_count(word))
+  says_a(phrase) and not phrase.words.any(word => is_count(word))
 }
 
 // These take "a", although what they count is plural.
@@ -144,10 +152,23 @@ pub fn Ware.was(self) -> Text {
 
 pub fn Ware.is_alive(self) -> Bool { @kind is :creature | :person }
 
-// Leaves out a ware's article, which can depend on how it was ordered.
-pub fn Delivery.name(self) -> Text {
+// Things are told apart by this, since a thing is the same with or without a "one" in front.
+pub fn Ware.bare_name(self) -> Str {
+  var left = @name[..]
+  while left.strip_prefix("one ") is some(rest) { left = rest }
+  left
+}
+
+// Says that they differ in nothing but how they were asked for, as "one cat flap" and "a cat flap"
+// do.
+pub fn Ware.is_same_as(self, other: Ware) -> Bool {
+  @bare_name() == other.bare_name() and @words == other.words
+}
+
+// Leaves out a ware's article and its "one", which depend on how it was ordered.
+pub fn Delivery.bare_name(self) -> Text {
   match self {
-    :ware(ware) => ware.name
+    :ware(ware) => ware.bare_name()
     :note(text) => text
   }
 }

@@ -21,7 +21,8 @@ test "any plural is handed over as it was counted" {
 }
 
 test "no other plural gets an a" {
-  expect ware("{each("", "the", "one")} dozen eggs").a() == "dozen eggs"
+  expect ware("{each("", "the")} dozen eggs").a() == "dozen eggs"
+  expect ware("one dozen eggs").a() == "one dozen eggs"
   expect ware("a two cats").a() == "two cats"
   expect ware("cats and a dozen eggs").a() == "cats and a dozen eggs"
 }
