@@ -231,6 +231,24 @@ test "one flat cap gets one cat flap, and serves the Cheshire Cat" {
   expect reply.contains("\"The very thing!\" cried the Cheshire Cat")
 }
 
+test "several fish, sheep or moose are handed over as several, and any other as one" {
+  for (line, name, was) in [
+    ("Two fish", "two fish", "fish were"),
+    ("Three sheep", "three sheep", "sheep were"),
+    ("many moose", "many moose", "moose were"),
+    ("two purple fish", "two purple fish", "fish were"),
+    ("a dozen fish", "a dozen fish", "fish were"),
+    ("those sheep", "sheep", "sheep were"),
+    ("Fish", "a fish", "fish was"),
+    ("a two-headed sheep", "a two headed sheep", "sheep was"),
+  ] {
+    var game = Game.new(1)
+    reply = game.say(line).replace(", of course,", "")
+    expect listed_for(line) == name and reply.contains("he {was} ")
+    expect reply.contains("{was} numbered in chalk") == (line is not "those sheep" | "Fish")
+  }
+}
+
 test "an order may have 100 words, counting little words but not manners" {
   longest = "cozy nook ".repeat(50)
   var game = Game.new(1)
