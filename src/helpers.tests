@@ -22,3 +22,8 @@ pub fn between(text: Str, before: Str, after: Str) -> Text {
   (_, some(rest)) = text.cut_text(before) else panic("no {before} in: {text}")
   copy rest.cut_text(after).0
 }
+
+pub const irregular_plurals = "calf/calves child/children dormouse/dormice elf/elves foot/feet "
+  + "goose/geese hoof/hooves knife/knives leaf/leaves loaf/loaves louse/lice man/men mouse/mice "
+  + "ox/oxen potato/potatoes quiz/quizzes scarf/scarves shelf/shelves snowman/snowmen "
+  + "thief/thieves tomato/tomatoes tooth/teeth wife/wives wolf/wolves woman/women"

@@ -1,4 +1,5 @@
-import ./helpers { phrase, ware }
+import ./helpers { irregular_plurals, phrase, ware }
+import ./sounds
 import ./word_lists { standard }
 
 test "a ware takes the article that suits its main noun" {
@@ -17,6 +18,37 @@ test "any plural is handed over as it was counted" {
   for things in plurals.map(word => word.spelling) + ["tulips", "red eggs", "cats in a hat"] {
     counted = ware("{count} {things}")
     expect counted.a() == "{count} {things}" and counted.was() == "were"
+  }
+}
+
+// It goes by his lists, so it also finds a thing that's added to them with no plural.
+test "whatever has no other word for its plural is handed over as several just when it's counted" {
+  own_plurals = standard.words.keys().filter(word => {
+    word.thing?.form == :singular
+      and standard.find(sounds.plural_spelling(word.spelling)) is none
+      and not irregular_plurals.words().any(pair => pair.starts_with("{word.spelling}/"))
+  })
+
+  expect own_plurals.size >= 10
+  for word in own_plurals {
+    for rest in [word.spelling, "red {word.spelling}", "{word.spelling} in a hat"] {
+      for count in "two,three,four,five,six,seven,eight,nine,ten,many,a dozen,two dozen".split(
+        ','
+      ) {
+        counted = ware("{count} {rest}")
+        expect counted.a() == "{count} {rest}" and counted.was() == "were"
+      }
+
+      for start in ["these", "those"] {
+        expect ware("{start} {rest}").a() == rest and ware("{start} {rest}").was() == "were"
+      }
+
+      for start in ",a,the,some,their,one,a two,the two,dozen,double,a hundred,red two".split(',') {
+        expect ware("{start} {rest}").was() == "was"
+      }
+    }
+
+    expect ware("two {word.spelling} hat").a() == "a two {word.spelling} hat"
   }
 }
 

@@ -1,4 +1,4 @@
-import ./helpers { phrase }
+import ./helpers { irregular_plurals, phrase }
 
 const vowels = "AA AE AH AO AW AY EH ER EY IH IY OW OY UH UW"
 const consonants = "B CH D DH F G HH JH K L M N NG P R S SH T TH V W Y Z ZH"
@@ -130,11 +130,6 @@ test "a word's brackets are empty just if it has no opening" {
       .map(entry => entry.spelling)
     == []
 }
-
-const irregular_plurals = "calf/calves child/children dormouse/dormice elf/elves foot/feet "
-  + "goose/geese hoof/hooves knife/knives leaf/leaves loaf/loaves louse/lice man/men mouse/mice "
-  + "ox/oxen potato/potatoes quiz/quizzes scarf/scarves shelf/shelves snowman/snowmen "
-  + "thief/thieves tomato/tomatoes tooth/teeth wife/wives wolf/wolves woman/women"
 
 // He can't have the plural of "doe", since a spelling has one pronunciation.
 const without_plural = "bass carp cod deer doe fish grouse moose sheep swine trout"
