@@ -36,7 +36,14 @@ pub fn Delivery.of(phrase: Phrase) -> Delivery {
 
   noun = main_noun(phrase)
   thing = noun.thing else panic("the main noun of a deliverable phrase names a thing")
-  form: Form = if noun.is_stranger() and asks_for_one(phrase) { :singular } else { thing.form }
+  form: Form = if noun.is_stranger() and asks_for_one(phrase) {
+    :singular
+  } else if is_own_plural(noun) and asks_for_several(phrase) {
+    :plural
+  } else {
+    thing.form
+  }
+
   ones = "one ".repeat(phrase.gaps[0].count(little => little == "one"))
   name = ones + Phrase { ..phrase, gaps: [[]] + phrase.gaps[1..] }.text()
   gag = gag_of(phrase) else idle_gag(thing.kind)
@@ -68,6 +75,24 @@ fn says_a(phrase: Phrase) -> Bool {
 // True of "a rhinoceros", which only looks like a plural, and not of "a dozen tulips".
 fn asks_for_one(phrase: Phrase) -> Bool {
   says_a(phrase) and not phrase.words.any(word => is_count(word))
+}
+
+// The lists have these as single things, which is how they score and how the game proposes them.
+fn is_own_plural(word: Word) -> Bool {
+  word.spelling is "bass" | "carp" | "cod" | "deer" | "fish" | "grouse" | "moose" | "sheep"
+    | "swine" | "trout"
+}
+
+// True of "two fish" and "those sheep", and not of "a two headed sheep".
+fn asks_for_several(phrase: Phrase) -> Bool {
+  first = phrase.words[0].spelling
+  match phrase.gaps[0] {
+    [] => first is "two" | "three" | "four" | "five" | "six" | "seven" | "eight" | "nine" | "ten"
+      | "many"
+    ["a"] | ["an"] => first == "dozen"
+    ["these", ..] | ["those", ..] => true
+    else => false
+  }
 }
 
 // These take "a", although what they count is plural.
