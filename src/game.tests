@@ -135,6 +135,20 @@ test "an order that he gets right keeps the player's own a or an" {
   expect game.shop.stock[0].text() == line
 }
 
+test "with no a or an from the player, a word that he doesn't know gets the" {
+  (line, name) = each(
+    ("Ukulele", "the ukulele"),
+    ("my trampoline", "the trampoline"),
+    ("y", "the y"),
+    ("4 leaf clover", "the 4 leaf clover"),
+    ("a ukulele", "a ukulele"),
+    ("trampolines", "trampolines"),
+    ("elephant", "an elephant"),
+  )
+  var game = Game.new(1)
+  expect game.say(line).contains(" {name}. ") and listed_for(line) == name
+}
+
 test "a thing is counted as one, whichever article it's ordered with" {
   name = each("uniform", "rhinoceros", "honest cook", "purple elephant")
   var game = Game.new(1)
