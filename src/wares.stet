@@ -23,6 +23,13 @@ pub fn Delivery.of(phrase: Phrase) -> Delivery {
   // "One" is never dropped from the front of a thing's name.
   claim if result is :ware(ware) and phrase.gaps[0].has("one") { ware.name.starts_with("one ") }
 
+  // He can't tell how an unknown word begins, so it gets "a" or "an" only if the player said one.
+  claim if result is :ware(ware)
+      and ware.article is some("a" | "an")
+      and phrase.words[0].is_stranger() {
+    any little in phrase.gaps[0] { little is "a" | "an" }
+  }
+
   // A word that names nothing is delivered only if there's a later one for it to describe, which
   // stands straight after another word.
   claim if result is :ware(_) {

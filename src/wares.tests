@@ -109,3 +109,16 @@ test "the player's a or an stands, whatever a word that he doesn't know looks li
     }
   }
 }
+
+test "and he says the where the player said neither" {
+  before = each("", "the", "my", "some", "this", "their")
+  for start in "abcdefghijklmnopqrstuvwxyz0123456789é".chars {
+    for rest in ["{start}zq", "{start}zq cat", "{start}zq owl in a hat"] {
+      expect ware("{before} {rest}").a() == "the {rest}"
+    }
+
+    expect ware("{before} {start}zqs").a() == "{start}zqs"
+    expect ware("{before} {start}zq mud").a() == "some {start}zq mud"
+    expect ware("{before} old {start}zq").a() == "an old {start}zq"
+  }
+}
