@@ -35,7 +35,7 @@
 - When he gets an order right, he repeats the player's own words, whatever they are, apart from the next three rules. An unknown word is taken to name a thing.
 - An order is read in lower case, and any punctuation but an apostrophe counts as a space. So "t-shirt" is two words, and "&" isn't "and".
 - A possessive is heard as the plural that sounds the same, so "cat's" becomes "cats". Any other word with an apostrophe in it, such as "we'll", is unknown.
-- He corrects "a" and "an" before a word that he knows, and leaves them alone before one that he doesn't. An unknown word that ends in "s" may be taken for a plural, but not in an order for "a" or "an" of it.
+- He corrects "a" and "an" before a word that he knows, and leaves them alone before one that he doesn't. If the player said neither, he hands over "the ukulele" where he would have had to choose. An unknown word that ends in "s" may be taken for a plural, but not in an order for "a" or "an" of it.
 - A plural is handed over with no article, unless the order starts with "a dozen", "a hundred", "a thousand" or "a million". The shop counts it as the same thing either way, and lists it as it first came.
 - Bass, carp, cod, deer, fish, grouse, moose, sheep, swine and trout are their own plurals. One is handed over as a plural when what he heard starts with "two" to "ten", "many", "a dozen", "these" or "those", and otherwise as single. For the shop and the customers it's the same thing either way. It's always single in scoring, and for rule 10.
 - "One" never trades, but it stays at the front of a thing's name. It has "a" before it only if the player said "a" or "an", and not even then in a plural such as "one eyed cats". Any other article is dropped.

@@ -69,7 +69,7 @@ That list is the whole rule. It can't judge a phrase, so other words may still a
 Numbers have a rule too. In a suggestion, a customer's order or what either slips to, "two" to "ten", "dozen" and "many" may stand only straight before a plural. So the Dormouse may suggest "late eggs", for eight legs, but never "a blue tomb", for a two bloom. Your own orders may do as they like.
 
 ## What's proved
-The proofs start once a line has been read as a command, or as words and their sounds. So it's only tested that he recognizes a word that he ought to know. They end at what he hears, what the shop holds and who is served, and leave out how any of that is worded. They don't rule out a crash.
+The proofs start once a line has been read as a command, or as words and their sounds. So it's only tested that he recognizes a word that he ought to know. They end at what he hears, what the shop holds and who is served, and leave out how any of that is worded, but for the two lines on "one" and on "a" or "an". They don't rule out a crash.
 
 These hold for any order and any vocabulary. A swap is a trade between any two words, or a hop along three in a row. It's real if it changes the order's sound, gives a different opening to every word that he doesn't know, and leaves every word sounding like one of his.
 - A slip moves only opening sounds. None is added or lost, and the rest of each word is unchanged.
@@ -80,6 +80,7 @@ These hold for any order and any vocabulary. A swap is a trade between any two w
 - What's deliverable, and how picturable, is as NOTES.md says. The proof uses its own copy of those rules, in src/ranking.stet. So a word that names no thing is delivered only if a later word is there for it to describe, and never as in "a pale and wig".
 - Of equal swaps, he takes the leftmost trade, and a hop last.
 - If "one" comes before the first word of a thing that he heard, the thing's name starts with "one".
+- A thing that starts with a word that he doesn't know gets "a" or "an" only if the order had one of them in front.
 
 These hold for every command of a visit. They tell things apart by their names, less any "one" in front. Taking that off is only tested.
 - Each order, typed or taken by `yes`, adds just what he heard to the shop. No other command adds anything, and none takes anything out.

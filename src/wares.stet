@@ -71,7 +71,8 @@ fn article_for(phrase: Phrase, form: Form) -> Text? {
     return if says_a(phrase) { "a" } else { none }
   }
 
-  if form == :uncounted { "some" } else { phrase.a_or_an(0) }
+  if form == :uncounted { return "some" }
+  if phrase.words[0].is_stranger() and not says_a(phrase) { "the" } else { phrase.a_or_an(0) }
 }
 
 // True of "an owl" and "a one eyed owl".

@@ -8,7 +8,7 @@ test "a ware takes the article that suits its main noun" {
   expect ware("a lucky mice").a() == "lucky mice"
   expect ware("chatty beef").a() == "some chatty beef"
   expect ware("lack of pies").a() == "a lack of pies"
-  expect ware("xylophone").a() == "a xylophone"
+  expect ware("xylophone").a() == "the xylophone"
   expect ware(each("tulips", "a dozen tulips")).was() == "were"
 }
 
