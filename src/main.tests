@@ -156,6 +156,16 @@ test "OK takes the latest suggestion, and only once" with scenarios {
   })
 }
 
+test "O.K. gets a tickled pot, in the very words that ok would" with scenarios {
+  with_game(() => {
+    said = replies(["Idea", "O.K., thanks", "O.K.", "shop"])
+    expect said[0].contains("Try asking for a pickled tot,")
+    expect said[1].contains("\"A tickled pot!\"") and said[2] == what
+    expect said[3].contains("* a tickled pot,") and said[3].count("* ") == 1
+    expect said == replies(["Idea", "ok", "ok", "shop"])
+  })
+}
+
 test "a suggestion outlasts other commands, and lines that order nothing" with scenarios {
   with_game(() => {
     too_long = "hat ".repeat(101)
