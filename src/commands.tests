@@ -105,6 +105,7 @@ const names: List<(Text, Command)> = [
   ("yes", :yes),
   ("ok", :yes),
   ("okay", :yes),
+  ("o k", :yes),
   ("hint", :hint),
   ("a hint", :hint),
   ("next", :next),
@@ -133,7 +134,19 @@ test "a question mark that ends a line of manners isn't a call for help" {
   expect Command.read(each("Please?", "Can I have?", "Hello, please?")) == :order([])
 }
 
+const marks = ` !"#$%&'()*+,-./:;<=>?@[\]^_{|}~’“”…–—·`
+
+test "o k is a yes, whatever marks come before, between and after its letters" {
+  for first in marks.chars {
+    for second in marks.chars {
+      for line in ["o{first}k{second}", "{first}O{second}K", "O{first}{second}k"] {
+        expect Command.read(line) == :yes
+      }
+    }
+  }
+}
+
 test "a yes with any other words is an order" {
-  line = each("yes sir", "yes yes", "ok then", "a yes", "okay hat")
+  line = each("yes sir", "yes yes", "ok then", "a yes", "okay hat", "o k corral", "o", "k")
   expect Command.read(line) == :order(line.words().map(word => copy word))
 }
