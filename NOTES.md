@@ -46,7 +46,7 @@
 - A word before a lone "and" or "or" may describe only if the next word stands where it may describe too, as in "a black and white cat". It then names or describes, whichever scores more. Otherwise it has to name a thing, and scores as that thing.
 - Of equal slips, he takes the leftmost trade, and a hop last. Trades that start at the same word go by their second. Hops go from left to right too, with the one that passes sounds rightward first. The same order always gets the same slip.
 - A line is a command only if that's all that is left once its manners are dropped, so "a hint of mint" is an order. "Hello" or "hi" gives help only when it's alone on its line.
-- Commands have other names: "look", "look around" and "inventory" for `shop`, "ideas" and "an idea" for `idea`, "ok" and "okay" for `yes`, "a hint" for `hint`, "skip" and "customer" for `next`, "?" for `help`, and "exit", "bye" and "goodbye" for `quit`.
+- Commands have other names: "look", "look around" and "inventory" for `shop`, "ideas" and "an idea" for `idea`, "ok", "okay" and "o k", however that's punctuated, for `yes`, "a hint" for `hint`, "skip" and "customer" for `next`, "?" for `help`, and "exit", "bye" and "goodbye" for `quit`.
 - Any other line with nothing but manners gets "Yes, but a WHAT?", and adds nothing to the shop. A question mark that touches a word is only punctuation, so that goes for "please?", while "?, please" gives help.
 - Every "thanks" and "thank you" at the end of a line is dropped, however many there are.
 - The Dormouse's suggestion keeps one of the player's last two words if it can, but never one that's off limits.

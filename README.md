@@ -20,7 +20,7 @@ Type one order on each line, or one of these:
 |-|-|
 | `shop` | lists what has been delivered |
 | `idea` | suggests an order that slips well |
-| `yes` | orders what the Dormouse suggested, and so do `ok` and `okay` |
+| `yes` | orders what the Dormouse suggested, and so do `ok`, `O.K.` and `okay` |
 | `hint` | helps with a customer, and gives away more each time |
 | `next` | calls in the next customer |
 | `help`, `quit` | explain the game, and end it |

@@ -31,7 +31,8 @@ pub fn Command.read(line: Str) -> Command {
   match meant.join(" ")[..] {
     "shop" | "look" | "look around" | "inventory" => :shop
     "idea" | "ideas" | "an idea" => :idea
-    "yes" | "ok" | "okay" => :yes
+    "yes" | "okay" | "o k" => :yes
+    said if said.replace("'", "") == "ok" => :yes  // An apostrophe doesn't part two words.
     "next" | "skip" | "customer" => :next
     "hint" | "a hint" => :hint
     "help" => :help
