@@ -318,6 +318,45 @@ test "a shop from before there was a yes carries on, with no suggestion standing
   })
 }
 
+// An earlier build saved this, and had its own names for the six orders.
+const shop_with_older_names = """
+  VGhlIEhhdHRlcidzIFNsaXBzOiBhIGtlcHQgc2hvcAqvjcbnhNtAj0LuSH3tS3J1bm55IGZpc3RzhDwHx0pbcveVAMGckoV7
+  ADs5u2NEfGHNUHRoZSBDaGVzaGlyZSBDYXRYVEkga2VlcCBnb2luZyBvdXQgdGhyb3VnaCB0aGUgd2FsbCwgYW5kIGl0IHVw
+  c2V0cyBwZW9wbGUuIEknZCBiZXR0ZXIgaGF2ZSBhIGNhdCBmbGFwLkhmbGF0IGNhcAFIY2F0IGZsYXCD/AGhUZjUeCFRdGhl
+  IFNoaXAncyBEb2N0b3JLdGhlIExvYnN0ZXJNdGhlIEhvdXNlbWFpZE90aGUgU3Rvcnl0ZWxsZXJQdGhlIENoZXNoaXJlIENh
+  dFF0aGUgQnVzIENvbmR1Y3RvclB0aGUgQmFzaGZ1bCBEdWtlTHRoZSBDb25qdXJvclN0aGUgUXVlZW4gb2YgSGVhcnRzTXRo
+  ZSBDZW50aXBlZGVKdGhlIFdhbHJ1c1B0aGUgV2hpdGUgS25pZ2h0SHRoZSBEb2RvTnRoZSBPbGQgU2FpbG9yT3RoZSBMYW1w
+  bGlnaHRlck50aGUgUmluZ21hc3RlclJ0aGUgU2Nob29sbWlzdHJlc3NOdGhlIE1hcmNoIEhhcmVPdGhlIE1vY2sgVHVydGxl
+  T3RoZSBTaGVwaGVyZGVzc0x0aGUgRXhwbG9yZXJOdGhlIFBvbGFyIEJlYXJPdGhlIEJpcmR3YXRjaGVyUnRoZSBEYW5jaW5n
+  IE1hc3RlclgYdGhlIFBpcmF0ZSdzIEhvdXNla2VlcGVyTXRoZSBTY2FyZWNyb3dLdGhlIFBvc3RtYW5PdGhlIFJldGlyZWQg
+  Q2F0U3RoZSBLbmF2ZSBvZiBIZWFydHNQdGhlIFdoaXRlIFJhYmJpdEt0aGUgRHVjaGVzc1J0aGUgTmlnaHQgV2F0Y2htYW5P
+  dGhlIENhdGVycGlsbGFyAGFQdGhlIENoZXNoaXJlIENhdACBmUFmwVogh98w8TZQOz5wH4eVxz32THBhbGUgYW5kIHdpZ1gZ
+  ZmFkaW5nIGludG8gdGhlIHdhbGxwYXBlcsBW0UFhwPDvQ3dpZ2DBp51KYm93cyB0aGVzZcFaIIffMPE2UDs+cB+Hlcc99ktl
+  eWVkIHBpcmF0ZVgbd29uZGVyaW5nIHdoYXQgdGhlIGpvYiBwYWlkwBdhQmFuwPDvRnBpcmF0ZWDBWiCH3zDxNlA7PnAfh5XH
+  PfZIdHdvIGZpc2hRbnVtYmVyZWQgaW4gY2hhbGvANTNBYcDw70RmaXNoYMFaIIffMPE2UDs+cB+Hlcc99kd1a3VsZWxlVnRp
+  ZWQgdXAgaW4gYnJvd24gcGFwZXLAF/ZCYW7A8O9HdWt1bGVsZWDBWiCH3zDxNlA7PnAfh5XHPfZDbyBrVnRpZWQgdXAgaW4g
+  YnJvd24gcGFwZXLAF/ZCYW7A8O9Ba2CCog1wZ2QfC0dqkNJ3Eo8ffRwhc20uAMEfW8/mMYWDYpwfb76EB2MZz254HEdmbHVz
+  dGVyBVJhcnJpdmFsIG9mIGdhcm1lbnQBQ2dhZwNGc2VhcmNoAUhsYWJlbGluZwJMYXN0b25pc2htZW50AVFhcnJpdmFsIG9m
+  IHBlcnNvbgFTYWxpdmUgbWVldHMgZ2FybWVudAFIZW50cmFuY2UCU2Fycml2YWwgb2YgY3JlYXR1cmUBR3JlYWRpbmcCUGFy
+  cml2YWwgb2YgY3VyaW8BUWFsaXZlIG1lZXRzIGN1cmlvAVNjdXJpbyBtZWV0cyBhIHRoaW5nAg==
+  """
+
+test "things that came under older rules keep their names and tricks" with scenarios {
+  with_game(() => {
+    write_file("mia", codec.from_base64(shop_with_older_names) else panic("it isn't base64"))
+    expect visit("a one-eyed pirate\ntwo fish\nukulele\nflat cap", kept).contains("The very thing!")
+    expect between(visit("shop", kept), "the shop held: ", " * a cat flap")
+      == [
+        "* a pale and wig, fading into the wallpaper",
+        "* a slip that said \"bows these\"",
+        "* an eyed pirate, wondering what the job paid (ordered 2 times)",
+        "* a two fish, numbered in chalk (ordered 2 times)",
+        "* an ukulele, tied up in brown paper (ordered 2 times)",
+        "* an o k, tied up in brown paper",
+      ].join(" ")
+  })
+}
+
 test "a yes to nothing is answered on a full disk, even in an older shop" with scenarios {
   with_game(() => {
     if each(false, true) { write_older_shop() } else { _ = visit("a cozy nook", kept) }
