@@ -1,7 +1,7 @@
 # Notes
 
 ## Open questions about the spec
-- **Does a suggestion outlast an edit to the lists that makes it unfit?** Here it doesn't. Only an order or another suggestion is meant to end one, but rules 8 and 10 come first. So if a kept shop's suggestion would now break either, none stands. Any other still does, even if it now slips to something else or not at all.
+- **Should "the two fish" and "my three sheep" be several?** Here they aren't. The rule goes by what the phrase starts with, and these start with an article, as "a two-headed sheep" does. So he hands over "a two fish".
 
 ## Rules that must always hold
 1. A slip moves only opening sounds. None is added or lost, and the rest of each word stays as it was.
@@ -32,8 +32,8 @@
 - He doesn't respell a word whose sound didn't change, even to make a thing, so "sneezy quail bare" gets a note and not a queasy snail bear. For a word that slipped, he takes the spelling that scores most where it stands, and of equal ones the first in his lists.
 - Two rhymes can trade, and then they only change places, as "fat cat" and "cat fat" do.
 - He guesses that an unknown word rhymes with the known words that end the same way, and says so. It has to come out as a known word, or else there's no slip.
-- When he gets an order right, he repeats the player's own words, whatever they are, apart from the next three rules. An unknown word is taken to name a thing.
-- An order is read in lower case, and any punctuation but an apostrophe counts as a space. So "t-shirt" is two words, and "&" isn't "and".
+- When he gets an order right, he repeats the player's own words, whatever they are, apart from the next three rules. An unknown word is taken to name a thing, and stays in the shop even if it's rude.
+- An order is read in lower case, and any punctuation but an apostrophe counts as a space. So "t-shirt" is two words, and "&" isn't "and". The letters that an arrow key sends are part of the order.
 - A possessive is heard as the plural that sounds the same, so "cat's" becomes "cats". Any other word with an apostrophe in it, such as "we'll", is unknown.
 - He corrects "a" and "an" before a word that he knows, and leaves them alone before one that he doesn't. If the player said neither, he hands over "the ukulele" where he would have had to choose. An unknown word that ends in "s" may be taken for a plural, but not in an order for "a" or "an" of it.
 - A plural is handed over with no article, unless the order starts with "a dozen", "a hundred", "a thousand" or "a million". The shop counts it as the same thing either way, and lists it as it first came.
@@ -53,6 +53,8 @@
 - A suggestion is any "Try asking for" of the Dormouse's: from `idea`, from `hint` with nobody waiting, or after an order that was got right. It stands until the player orders something, by `yes` or by typing, or until he makes another or says that he has run out of ideas. A line that orders nothing or is too long doesn't end it, nor does any other command.
 - Help with a customer isn't a suggestion, so `yes` never takes the order from a hint. But if the suggestion happens to get a customer's wish, `yes` serves them, as typing it would.
 - With no suggestion standing, `yes` gets "Yes, but a WHAT?".
+- "No" isn't an answer to the Dormouse, so "no thanks" is an order like any other.
+- If edited lists would make a kept shop's suggestion break rule 8 or 10, none stands. Any other still does, even if it now slips to something else or not at all.
 - A suggestion still stands on the next visit to a kept shop, although the greeting doesn't repeat it. None stands in a shop that was last saved before there was a `yes`.
 - The first customer comes after three orders, and each later one an order after the last was served. Nobody wants a thing with the name of one that the shop already has, and the Dormouse doesn't suggest one.
 - Customers get harder after every second one that is served, and start over from the easiest after each tea party. Made-up ones always want two words.
@@ -64,4 +66,4 @@
 - A written customer who hasn't been yet comes as the list now has them. One who was added comes after the others of their level.
 - A new shop is saved as it opens, so it keeps its seed even if nothing is typed, and the next visit gets the greeting.
 - A line that changes nothing, such as `shop` or `help`, is answered even if the shop could no longer be saved.
-- If a shop's file is removed during a game, the next save puts it back. If another file has taken its place, or its bytes have changed, the next save stops the game and leaves the file alone. Touching it, or writing the same bytes into it, is no change.
+- If a shop's file is removed during a game, the next save puts it back. Quitting doesn't save. If another file has taken its place, or its bytes have changed, the next save stops the game and leaves the file alone. Touching it, or writing the same bytes into it, is no change.
