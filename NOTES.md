@@ -7,7 +7,7 @@
 1. A slip moves only opening sounds. None is added or lost, and the rest of each word stays as it was.
 2. Every word that comes out of a slip is in his vocabulary, and none of those is unfit for a child.
 3. Whatever he delivers is a thing, or several. If any slip names one, he picks such a slip, and the most picturable of them.
-4. He gets my order right when no real swap exists, and only then.
+4. He gets my order right when no real swap exists, and only then. That goes by the words as he knows them, and README.md lists some that he misses.
 5. Whatever he delivers stays in the shop, with the name and the trick that it came with. If the shop is kept, whatever I saw delivered is there next time, however the game ended and whatever was done to the lists.
 6. Every customer can be satisfied by ordering backward, and never by asking outright, nor by anything but the thing that they wished for.
 7. A line gets the same answer with its manners as without them, whether it's an order or a command.
@@ -32,9 +32,9 @@
 - He doesn't respell a word whose sound didn't change, even to make a thing, so "sneezy quail bare" gets a note and not a queasy snail bear. For a word that slipped, he takes the spelling that scores most where it stands, and of equal ones the first in his lists.
 - Two rhymes can trade, and then they only change places, as "fat cat" and "cat fat" do.
 - He guesses that an unknown word rhymes with the known words that end the same way, and says so. It has to come out as a known word, or else there's no slip.
-- When he gets an order right, he repeats the player's own words, whatever they are, apart from the next three rules. An unknown word is taken to name a thing, and stays in the shop even if it's rude.
+- When he gets an order right, he repeats the player's own words, whatever they are, apart from the next three rules. But the thing that he hands over has an article of his own choosing, so "my hat" gets a hat, and "some spaghetti" gets the spaghetti. An unknown word is taken to name a thing, and stays in the shop even if it's rude.
 - An order is read in lower case, and any punctuation but an apostrophe counts as a space. So "t-shirt" is two words, and "&" isn't "and". The letters that an arrow key sends are part of the order.
-- A possessive is heard as the plural that sounds the same, so "cat's" becomes "cats". Any other word with an apostrophe in it, such as "we'll", is unknown.
+- A possessive is heard as a plural that has the same sound and the same letters, so "cat's" becomes "cats". Any other word with an apostrophe in it, such as "fox's", "puppy's" or "we'll", is unknown.
 - He corrects "a" and "an" before a word that he knows, and leaves them alone before one that he doesn't. If the player said neither, he hands over "the ukulele" where he would have had to choose. An unknown word that ends in "s" may be taken for a plural, but not in an order for "a" or "an" of it.
 - A plural is handed over with no article, unless the order starts with "a dozen", "a hundred", "a thousand" or "a million". The shop counts it as the same thing either way, and lists it as it first came.
 - Bass, carp, cod, deer, fish, grouse, moose, sheep, swine and trout are their own plurals. One is handed over as a plural when what he heard starts with "two" to "ten", "many", "a dozen", "these" or "those", and otherwise as single. For the shop and the customers it's the same thing either way. It's always single in scoring, and for rule 10.

@@ -41,9 +41,15 @@ Only a whole form counts, so a can of worms keeps its can. He takes any other po
 
 With `--seed 7`, or any other number, the same lines always get the same story.
 
-He knows about 3,500 words, and the plurals of those that name things, in an American accent. He knows some nouns only by their sound: they can slip, but an order for one gets a note and not the thing. The words are in words/, along with the gags and the customers. Each file's top says how to add to it, and words/rhymes/short-vowels.txt says it for the rhymes.
+He knows about 3,500 words, and the plurals of those that name things that he counts, in an American accent. He knows some nouns only by their sound: they can slip, but an order for one gets a note and not the thing. The words are in words/, along with the gags and the customers. Each file's top says how to add to it, and words/rhymes/short-vowels.txt says it for the rhymes.
 
 He guesses at the sound of any other word, and can't tell a good guess from a bad one. So a swap is real only if it gives a different opening to every word that he doesn't know. "Cosy nook" slips, but "cosy funny bone" doesn't, although "cozy funny bone" does.
+
+## Limits
+- He doesn't know a possessive whose plural is spelled with "-ies" or an added "-es", such as "puppy's" or "fox's". So he misses the swap in "a fox's bone", and gets it right.
+- He doesn't know the plural of what he takes for uncounted, such as "chocolates", "candies", "peppers" or "cheeses". So "jelly beans and chocolates" doesn't slip, although "jelly beans and chocolate" does.
+- He takes a word that he doesn't know for one thing or several, and never for stuff. So "some spaghetti" gets "the spaghetti".
+- Fish, sheep and the others that are their own plurals are several only if what he heard starts with "two" to "ten", "many", "a dozen", "these" or "those". So "3 fish", "a hundred fish" and "the two fish" are each handed over as a single thing.
 
 ## Keeping the shop
 
@@ -120,7 +126,7 @@ A customer's order has to slip to something that he can deliver, and have only s
 - What editing the lists does to a kept shop. slow/edited_lists.sh tries it on real builds, and is run by hand.
 - That the Dormouse has an idea at all, and that it keeps one of the player's words.
 - That the code's lists of numbers and of words that are off limits are the ones above, and that a number before a plural is let through.
-- The word lists, which were written by hand. Tests check the form of each pronunciation, a sample of the sounds and kinds, that each thing has its plural, and that a list of rude words and their plurals is absent.
+- The word lists, which were written by hand. Tests check the form of each pronunciation, a sample of the sounds and kinds, that each thing that he counts has its plural, and that a list of rude words and their plurals is absent.
 
 ## The longest order
 An order may have 100 words at most, counting little words such as "a" and "of", but not manners. He says at once that a longer one is too long for him. That's no order, so it adds nothing to the shop, serves nobody, and brings no customer nearer.

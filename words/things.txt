@@ -1,5 +1,6 @@
 # The words that name something he can deliver. Each heading gives a kind, and then perhaps a form:
 # "plural" or "uncounted" for words that take no "a", or "irregular" for those with no regular plural.
+# One that's its own plural, as "sheep" is, also has to be named in src/wares.stet.
 creature: adder ant ape asp badger bat beagle bear beast beaver bee beetle bird boar bug bull bunny
 creature: bustard butterfly camel cat chick chicken chimp clam collie colt cow crab crane creature
 creature: cricket critter crocodile crow cub dinosaur doe dog doggy dolphin donkey dove dragon drake drone
