@@ -38,7 +38,7 @@
 - He corrects "a" and "an" before a word that he knows, and leaves them alone before one that he doesn't. If the player said neither, he hands over "the ukulele" where he would have had to choose. An unknown word that ends in "s" may be taken for a plural, but not in an order for "a" or "an" of it.
 - A plural is handed over with no article, unless the order starts with "a dozen", "a hundred", "a thousand" or "a million". The shop counts it as the same thing either way, and lists it as it first came.
 - Bass, carp, cod, deer, fish, grouse, moose, sheep, swine and trout are their own plurals. One is handed over as a plural when what he heard starts with "two" to "ten", "many", "a dozen", "these" or "those", and otherwise as single. For the shop and the customers it's the same thing either way. It's always single in scoring, and for rule 10.
-- "One" never trades, but it stays at the front of a thing's name. It has "a" before it only if the player said "a" or "an", and not even then in a plural such as "one eyed cats". Any other article is dropped.
+- "One" never trades, but it stays at the front of a thing's name. It has "a" before it only if the player said "a" or "an", and in a plural only if "dozen", "hundred", "thousand" or "million" comes next. Any other article is dropped.
 - For the shop, the Dormouse and the customers, a thing is the same with or without that "one". It's listed as it first came. A slip of paper goes by all of its words.
 - A phrase is deliverable if it's a thing, with any describing words before it, or several such joined by words like "of" and "and".
 - A phrase's picturability is the sum of its words' scores. A word that names a thing scores 7 for a creature, 6 for a person, 5 for food, a garment or a vehicle, 4 for an object, a plant or a part of the body, 3 for a place, stuff or weather, 2 for a noise, and 1 for a notion or an unknown word.

@@ -100,12 +100,12 @@ These hold for every command of a visit. They tell things apart by their names, 
 - The game keeps a list of the customers who have been. It never picks one who is on that list, and adds each one that it picks. It picks no made-up customer while a written one could come.
 - An order that's picked for the Dormouse to suggest or for a made-up customer slips to a thing that the shop doesn't have. No word that's off limits is in it, or in what it slips to, and neither has a number before anything but a plural.
 
-These hold for a kept shop. They're about the record that the game makes of itself. That `--shop` gets that record into the file, and back out of it, is only tested.
+These hold for a kept shop. All but the last are about the record that the game makes of itself. That `--shop` gets that record into the file, and back out of it, is only tested.
 - The record has every delivery in its place, each thing with its name and its trick, along with the feathers, the suggestion and whoever is waiting. A game that's restored from it has those deliveries and feathers, whatever the lists have become.
 - If anyone is waiting in a restored game, it's the customer who was, with the same plea and a wish of the same name. The claims above hold for that game too, so the order that their wish is made from serves them.
 - A restored game has the saved suggestion or none. It has none if the suggestion, or what it now slips to, has a word that's off limits or a number before anything but a plural. That no other is dropped is only tested.
 - Before it answers any line but `quit`, the game makes a record and asks for it to be saved. If that fails, the line gets no answer.
-- A save replaces or removes the file only if its latest look found nothing changed. That the look notices every change is only tested.
+- A save puts its new file in place, or clears away an empty one that it made, only if its latest look found nothing changed. That the look notices every change is only tested.
 
 ## What's checked as each wish is made
 A customer's order has to slip to something that he can deliver, and have only sounds that he knows. Neither the order nor the wish may have a word that's off limits, or a number before anything but a plural. The customers in words/customers.txt are checked as the program is built, and one that fails stops the build. The made-up ones who follow are checked as they come in, and a waiting customer is checked again when a kept shop opens.

@@ -52,7 +52,10 @@ pub fn Counter.customer(self) -> Customer? {
 }
 
 pub spec fn Counter.is_waiting_for(self, delivery: Delivery) -> Bool {
-  @state is :serving(customer) and delivery is :ware(ware) and ware.is_same_as(customer.wish.ware)
+  @state is :serving(customer)
+    and delivery is :ware(ware)
+    and ware.words == customer.wish.ware.words
+    and ware.bare_name() == customer.wish.ware.bare_name()
 }
 
 // `asked` is what the player's own words named, and `delivery` is what has just joined the shop.
