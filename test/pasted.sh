@@ -35,3 +35,6 @@ yes 'zat dunny vook' | head -n 3000 | check_paste 'words whose sounds he can gue
 # Nor must it matter if he knows them all. Among rhymes, nearly every swap is real.
 yes 'cozy nook' | head -n 1000 | check_paste 'a thousand cozy nooks' "$slips"
 yes 'bat cat hat mat rat gnat fat flat vat chat' | head -n 900 | check_paste 'rhymes' "$slips"
+
+# Whether a word before "and" may describe depends on every word after it.
+yes 'bat and cat and hat or mat and rat and' | head -n 900 | check_paste 'joined rhymes' "$slips"
