@@ -41,3 +41,13 @@ test "a thing that's hurt goes by the name that it came with" {
   (kept, asked) = each(("one nosy cook", "nosy cook"), ("nosy cook", "one nosy cook"))
   expect joke([kept], "cozy nook", asked) is some(hurt) and hurt.starts_with("The {kept},")
 }
+
+test "a thing is no bystander in a joke about a slip of paper with its name" {
+  var shop = Shop.new(), narrator = Narrator.new(1)
+  shop.add(:note("nosy cook"))
+  shop.add(delivery("one nosy cook"))
+  for _ in 0..50 {
+    expect about(delivery("cat"), delivery("hat"), shop, edit narrator) is some(text)
+      and not text.contains("Meanwhile")
+  }
+}

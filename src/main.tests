@@ -217,6 +217,57 @@ test "the help tells of yes, on the line after idea" with scenarios {
   })
 }
 
+test "sheep are one thing in the shop, whether they came as one or as several" with scenarios {
+  with_game(() => {
+    said = replies(["Those sheep", "a sheep", "one sheep", "shop"])
+      .map(reply => reply.replace(", of course,", ""))
+    expect said[0].contains("sheep were sniffing the hats.")
+    expect said[1].contains(" a sheep. ") and said[1].contains("sheep was sniffing the hats.")
+    expect said[2].contains(" one sheep. ") and said[2].contains("sheep was sniffing the hats.")
+    expect said[1].contains("That made 2.") and said[2].contains("That made 3.")
+    expect said[3].contains("* sheep, sniffing the hats (ordered 3 times)")
+    expect said[3].count("* ") == 1
+  })
+}
+
+test "the two fish are handed over as one, and are the same thing as two fish" with scenarios {
+  with_game(() => {
+    said = replies(["The two fish", "two fish", "shop"])
+    expect said[0].contains(" a two fish. ")
+    expect said[1].contains(" two fish. ") and not said[1].contains("a two fish")
+    expect said[1].contains("That made 2.")
+    expect said[2].ends_with("held: * a two fish, numbered in chalk (ordered 2 times)")
+  })
+}
+
+test "a slip of paper with a one in front is pinned up apart from one without" with scenarios {
+  with_game(() => {
+    expect replies(["Take a shower", "one take a shower", "shop"])[2].ends_with(
+      "held: * a slip that said \"shake a tower\" * a slip that said \"one shake a tower\""
+    )
+  })
+}
+
+test "no thanks is an order like any other, and brings a new suggestion" with scenarios {
+  with_game(() => {
+    said = replies(["idea", "no thanks", "yes"])
+    expect said[1].contains("and stopped.") and said[1].contains("wrote \"no\" on a slip")
+    expect said[1].contains("Try asking for coarse hearts,")
+    expect said[2].contains("\"Hoarse carts!\"")
+  })
+}
+
+test "he misses the swaps that README.md gives as limits, and takes no unknown word for stuff"
+    with scenarios {
+  with_game(() => {
+    for line in ["a fox's bone", "jelly beans and chocolates"] {
+      expect visit(line).lower_ascii().contains("\"{line},\" said the hatter, and stopped.")
+    }
+
+    expect visit("some spaghetti").contains(" the spaghetti. ")
+  })
+}
+
 test "blank lines are skipped, and nothing is read after quit" with scenarios {
   with_game(() => { expect visit("\n \r\nquit\nfunny bone\n") == visit("") })
 }
@@ -264,6 +315,21 @@ test "the one eyed pirate still has his one next time" with scenarios {
     expect second.contains("Behind him, the one eyed pirate was still")
     expect between(second, "[b]unny", "the shop held:").contains("he one eyed pirate")
     expect second.contains("* a one eyed pirate,")
+  })
+}
+
+test "one cat flap from an earlier visit is a cat flap to the jokes, the shop and the Cat"
+    with scenarios {
+  with_game(() => {
+    _ = visit("one flat cap", kept)
+    second = visit("cat flap\nFlat cap\nshop", kept)
+    expect second.contains("-> [fl]at [c]ap")
+    expect second.contains(
+      "The one cat flap, being in plain view the whole time, looked rather hurt."
+    )
+    expect second.contains("That made 2.") and second.contains("In came the Bashful Duke")
+    expect second.contains("* one cat flap, quite plainly half cat (ordered 2 times)")
+    expect not visit("next\n".repeat(60), kept).contains("Cheshire Cat")
   })
 }
 
@@ -502,6 +568,22 @@ test "a file that's removed during a game is put back" with scenarios {
     player.type_text("cozy nook\nquit\n")
     expect player.wait_for_exit(1s) == 0
     expect visit("", kept).contains("(Things in the shop: 2.")
+  })
+}
+
+test "a removed file is put back only by a line that changes something" with scenarios {
+  line = each("shop", "idea")
+  with_game(() => {
+    player = start_game(kept, "funny bone", "[b]unny [ph]one")
+    scenarios.remove_file("mia")
+    player.type_text("{line}\nquit\n")
+    expect player.wait_for_exit(1s) == 0
+    if line == "shop" {
+      expect read_file_bytes("mia") is none
+    } else {
+      second = visit("shop\nyes", kept)
+      expect second.contains("* a bunny phone,") and second.contains("\"A feared weaver!\"")
+    }
   })
 }
 
