@@ -79,7 +79,7 @@ pub fn Counter.after_order(
       []
     }
     :quiet(_) => @call_next(shop, edit narrator)
-    :serving(customer) if delivery is :ware(ware) and ware.is_same_as(customer.wish.ware) => {
+    :serving(customer) if delivery is :ware(ware) and customer.wish.is_for(ware) => {
       var reply: List<Text> = [tell_thanks(customer, ware, edit narrator)]
       @served += 1
       @state = :quiet(orders_between_customers)
@@ -90,7 +90,7 @@ pub fn Counter.after_order(
       )
       reply
     }
-    :serving(customer) if asked is :ware(ware) and ware.is_same_as(customer.wish.ware) => [
+    :serving(customer) if asked is :ware(ware) and customer.wish.is_for(ware) => [
       "\"You can't just ASK him for it,\" groaned {customer.who}. \"You have to say it backward, "
         + "so that it comes out {customer.wish.ware.name}.\"",
     ]
@@ -143,7 +143,7 @@ pub fn Counter.hint(edit self) -> Text? {
 // Sends away whoever is waiting, and lets in the next customer.
 pub fn Counter.call_next(edit self, shop: Shop, edit narrator: Narrator) -> List<Text> {
   claim @served == old @served
-  claim if @customer() is some(customer) { not shop.holds(customer.wish.ware.bare_name()) }
+  claim if @customer() is some(customer) { not shop.holds(customer.wish.ware) }
 
   var reply = List<Text>()
   if @state is :serving(customer) {

@@ -57,6 +57,14 @@ fn Wish.granted_by(order: Phrase) -> Wish {
   Wish.checked(order) catch flaw { panic("{order.text()} {flaw.text}") }
 }
 
+// Says that a ware which has just been ordered is the thing that was wished for. Its words are
+// compared as well, since the proof that asking outright never serves goes by their sounds.
+pub fn Wish.is_for(self, ordered: Ware) -> Bool {
+  require not ordered.words.is_empty()  // A ware from a kept shop has none.
+
+  ordered.identity() == @ware.identity() and ordered.words == @ware.words
+}
+
 // The wish's own words slip to something else, since the sounds can always move back. An order that
 // only sounds like them may be got right, but then he hands over the player's words.
 pub proof fn outright_misses(wish: Wish, order: Phrase, heard: Slipped?) {
@@ -156,7 +164,7 @@ pub fn Street.restore(saved: SavedStreet, listed: [Customer] = regulars) -> Stre
 // Returns the regular who is nearest to this level, or a passer-by once they've all been. Nobody
 // wants what the shop already has, so it's none if the shop has everything.
 pub fn Street.next(edit self, level: Level, shop: Shop, edit rng: Rng) -> Customer? {
-  claim if result is some(customer) { not shop.holds(customer.wish.ware.bare_name()) }
+  claim if result is some(customer) { not shop.holds(customer.wish.ware) }
 
   // Nobody comes twice, and nobody who has been is forgotten.
   claim if result is some(customer) {
@@ -167,7 +175,7 @@ pub fn Street.next(edit self, level: Level, shop: Shop, edit rng: Rng) -> Custom
 
   // No passer-by comes while a regular could.
   claim every regular in old @line {
-    if not (old @been).has(regular.who) and not shop.holds(regular.wish.ware.bare_name()) {
+    if not (old @been).has(regular.who) and not shop.holds(regular.wish.ware) {
       result is some(customer) and (old @line).has(customer)
     }
   }
@@ -179,16 +187,14 @@ pub fn Street.next(edit self, level: Level, shop: Shop, edit rng: Rng) -> Custom
 
 fn Street.next_regular(self, level: Level, shop: Shop) -> Customer? {
   @line
-    .filter(
-      customer => not @been.has(customer.who) and not shop.has_ware(customer.wish.ware.bare_name())
-    )
+    .filter(customer => not @been.has(customer.who) and not shop.has(customer.wish.ware))
     .min_by(customer => (customer.level - level).abs())
 }
 
 fn Street.next_passer_by(edit self, shop: Shop, edit rng: Rng) -> Customer? {
   claim @been == old @been
   claim if result is some(customer) {
-    not @been.has(customer.who) and not shop.holds(customer.wish.ware.bare_name())
+    not @been.has(customer.who) and not shop.holds(customer.wish.ware)
   }
 
   while @been.has(passer_by_name(@passers_by)) { @passers_by += 1 }
@@ -204,7 +210,7 @@ fn passer_by_name(earlier: Size) -> Text {
 }
 
 fn passer_by(who: Str, shop: Shop, edit rng: Rng) -> Customer? {
-  claim if result is some(customer) { not shop.holds(customer.wish.ware.bare_name()) }
+  claim if result is some(customer) { not shop.holds(customer.wish.ware) }
 
   wish = Wish.granted_by(try ideas.any_order(shop, edit rng))
   reasons = [

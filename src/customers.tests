@@ -58,7 +58,7 @@ test "so do passers-by, and nobody wants what the shop has" {
   for _ in 0..regulars.size + 30 {
     customer = street.next(1, shop, edit rng) else panic("nobody came")
     check_wish(customer)
-    expect shop.count_by_name(:ware(customer.wish.ware)) == 0
+    expect shop.count(customer.wish.ware.identity()) == 0
     shop.add(:ware(customer.wish.ware))
   }
 }

@@ -186,7 +186,7 @@ pub fn Game.respond(edit self, command: Command) -> List<Text> {
 
   // Nobody comes in wanting what the shop already has.
   claim if @counter.customer() is some(customer) and old @counter.customer() != customer {
-    not @shop.holds(customer.wish.ware.bare_name())
+    not @shop.holds(customer.wish.ware)
   }
 
   // The order that the hints give serves the customer. One that sounds like their wish never does.

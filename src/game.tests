@@ -267,7 +267,7 @@ test "an order may have 100 words, counting little words but not manners" {
   longest = "cozy nook ".repeat(50)
   var game = Game.new(1)
   _ = game.say("{each("", "can I please have")} {longest}")
-  expect game.shop.stock[0].bare_name() == "nosy nook {"cozy nook ".repeat(48)}cozy cook"
+  expect game.shop.stock[0].identity().name == "nosy nook {"cozy nook ".repeat(48)}cozy cook"
   expect game.respond(Command.read("a {longest}")) is [reply] and reply.contains("too long")
 }
 

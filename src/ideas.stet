@@ -66,7 +66,7 @@ pub fn may_still_propose(order: Phrase) -> Bool {
 
 pub spec fn brings_new_ware(order: Phrase, shop: Shop) -> Bool {
   made = hatter.mishear(order, standard) else return false
-  Delivery.of(made.phrase) is :ware(ware) and not shop.holds(ware.bare_name())
+  Delivery.of(made.phrase) is :ware(ware) and not shop.holds(ware)
 }
 
 // Returns an order of two words whose slip is a vivid thing that isn't in the shop yet. It's none
@@ -119,7 +119,7 @@ fn is_worth_making(order: Phrase, shop: Shop) -> Bool {
     and ware.kind.vividness >= 4
     and made.phrase.words[0].gag is not none
     and order.words[0].sound.rest != order.words[1].sound.rest  // Rhymes would only change places.
-    and not shop.has_ware(ware.bare_name())
+    and not shop.has(ware)
     and not has_word_off_limits(order)
     and not has_word_off_limits(made.phrase)
     and numbers_agree(order)

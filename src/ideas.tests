@@ -32,7 +32,7 @@ test "every idea slips to a ware that the shop doesn't have" {
   var shop = Shop.new(), rng = random.new(each(0..3))
   for _ in 0..20 {
     delivery = delivered(any_order(shop, edit rng) else panic("there was no idea"))
-    expect delivery is :ware(_) and shop.count_by_name(delivery) == 0
+    expect delivery is :ware(_) and shop.count(delivery.identity()) == 0
     shop.add(delivery)
   }
 }

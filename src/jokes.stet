@@ -10,12 +10,12 @@ pub fn about(new: Delivery, asked: Delivery, shop: Shop, edit narrator: Narrator
 
   if shop.stock.is_empty() { return none }
 
-  count = shop.count_by_name(new)
+  count = shop.count(new.identity())
   if count > 0 {
     return "That made {count + 1}. \"They're very popular,\" said the Hatter."
   }
 
-  if shop.first_by_name(asked) is some(:ware(ware)) {
+  if shop.first(asked.identity()) is some(:ware(ware)) {
     return "{capitalized(ware.the())}, being in plain view the whole time, looked rather hurt."
   }
 
@@ -27,9 +27,10 @@ pub fn about(new: Delivery, asked: Delivery, shop: Shop, edit narrator: Narrator
       "it went next to \"{text}\", and the two together were nearly a poem."
   })
 
-  // Now and then, something else is still up to its old trick.
+  // Now and then, something else is still up to its old trick. A thing with the name of the slip
+  // of paper in the joke wouldn't sound like something else, so this goes by the name alone.
   bystander = shop.stock[narrator.rng.below(shop.stock.size)]
-  if bystander.bare_name() != older.bare_name()
+  if bystander.identity().name != older.identity().name
       and bystander is :ware(ware)
       and narrator.rng.chance(0.5) {
     return "{joke} Meanwhile, {ware.the()} {ware.was()} still {ware.gag}."

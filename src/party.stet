@@ -5,13 +5,7 @@ import ./shop { Shop }
 import ./wares { Ware }
 
 pub fn tell(shop: Shop, edit rng: Rng) -> List<Text> {
-  var guests = List<Ware>()
-  for delivery in shop.stock {
-    if delivery is :ware(ware) and not guests.any(guest => guest.bare_name() == ware.bare_name()) {
-      guests.push(ware)
-    }
-  }
-
+  var guests = shop.different_wares()
   rng.shuffle(edit guests)
   scenes = [
     cast(edit guests, ware => ware.kind == :place).map(it => "It was held in {it}."),

@@ -19,5 +19,5 @@ test "a slip of paper is listed apart from a thing of the same name" {
   shop.add(:ware(ware("nosy cook")))
   expect shop.listing()[1..]
     == ["* a slip that said \"nosy cook\"", "* a nosy cook, reading your letters"]
-  expect shop.count_by_name(:ware(ware("nosy cook"))) == 1
+  expect shop.count(ware("nosy cook").identity()) == 1
 }

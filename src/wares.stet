@@ -12,8 +12,11 @@ pub data Ware {
   noun: Text,      // "cook"
   kind: Kind,
   form: Form,
-  gag: Text,          // "reading your letters"
-  words: List<Word>,  // Of its name, apart from the little words.
+  gag: Text,  // "reading your letters"
+
+  // Those of its name, apart from the little words. It's empty in whatever came from a kept shop,
+  // so only `Wish.is_for` reads it.
+  words: List<Word>,
 }
 
 pub fn Delivery.of(phrase: Phrase) -> Delivery {
@@ -185,28 +188,28 @@ pub fn Ware.was(self) -> Text {
 
 pub fn Ware.is_alive(self) -> Bool { @kind is :creature | :person }
 
-// Things are told apart by this, since a thing is the same with or without a "one" in front.
+// A thing is the same with or without a "one" in front, so this leaves it out.
 pub fn Ware.bare_name(self) -> Str {
   var left = @name[..]
   while left.strip_prefix("one ") is some(rest) { left = rest }
   left
 }
 
-// Says that they differ in nothing but how they were asked for, as "one cat flap" and "a cat flap"
-// do.
-pub fn Ware.is_same_as(self, other: Ware) -> Bool {
-  @bare_name() == other.bare_name() and @words == other.words
-}
+// Two deliveries are the same just if their identities are equal. A thing goes by its bare name
+// alone, since all else depends on how it was ordered, and on what the lists were when it came. A
+// slip of paper goes by all of its words, and is never the same as a thing.
+pub data Identity { is_ware: Bool, name: Str }
 
-// Leaves out a ware's article and its "one", which depend on how it was ordered.
-pub fn Delivery.bare_name(self) -> Text {
+pub fn Ware.identity(self) -> Identity { Identity { is_ware: true, name: @bare_name() } }
+
+pub fn Delivery.identity(self) -> Identity {
   match self {
-    :ware(ware) => ware.bare_name()
-    :note(text) => text
+    :ware(ware) => ware.identity()
+    :note(text) => Identity { is_ware: false, name: text }
   }
 }
 
-// Only a customer's wish has any use for a ware's words, and they're most of its size.
+// A kept shop doesn't save a ware's words, which are most of its size.
 pub fn Delivery.without_words(self) -> Delivery {
   if self is :ware(ware) { :ware(Ware { ..ware, words: [] }) } else { self }
 }
