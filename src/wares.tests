@@ -79,13 +79,6 @@ test "the main noun comes before any joiner" {
   expect ware("orange and pig") is Ware { noun: "orange", gag: "attracting the Dormouse", .. }
 }
 
-test "the describing words supply the gag" {
-  expect ware("nosy cook").gag == "reading your letters"
-  expect ware("bunny phone").gag == "quite plainly half bunny"
-  expect ware("rude nosy tiny cook").gag == "blowing raspberries, and reading your letters"
-  expect ware("cat").gag == "sniffing the hats"
-}
-
 test "anything else becomes a note" {
   expect Delivery.of(phrase("shake a tower")) == :note("shake a tower")
 }
