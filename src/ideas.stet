@@ -4,7 +4,7 @@ import ./hatter
 import ./phrases { Phrase }
 import ./shop { Shop }
 import ./slips { Slip }
-import ./vocabulary { Word }
+import ./vocabulary { Word, numbers }
 import ./wares { Delivery }
 import ./word_lists { standard }
 
@@ -14,11 +14,6 @@ const things: List<Word> = standard.words.keys().filter(word => word.thing is no
 // The hatter knows these words and the player may use them, but the game never proposes one.
 const off_limits: List<Text> = [
   "balls", "crack", "cracks", "hump", "humps", "jugs", "knob", "knobs", "muff", "muffs", "nuts",
-]
-
-// The game proposes these only before a plural.
-const numbers: List<Text> = [
-  "two", "three", "four", "five", "six", "seven", "eight", "nine", "ten", "dozen", "many",
 ]
 
 pub spec fn is_clean(phrase: Phrase) -> Bool {
@@ -44,7 +39,7 @@ pub fn numbers_agree(phrase: Phrase) -> Bool {
   for at, word in phrase.words {
     is_before_plural =
       phrase.slot(at) == :describing and phrase.words[at + 1].thing?.form == :plural
-    if numbers.has(word.spelling) and not is_before_plural { return false }
+    if word.is_number() and not is_before_plural { return false }
   }
 
   true

@@ -116,7 +116,7 @@ pub fn Phrase.text_by(self, show: fn(Size, Word) -> Text) -> Text {
   var parts = List<Text>()
   for at, word in @words {
     parts.extend(@gaps[at])
-    if @has_a_or_an(at) { parts[parts.size - 1] = @a_or_an(at) }
+    if ends_in_a_or_an(@gaps[at]) { parts[parts.size - 1] = @a_or_an(at) }
     parts.push(show(at, word))
   }
 
@@ -126,7 +126,7 @@ pub fn Phrase.text_by(self, show: fn(Size, Word) -> Text) -> Text {
 
 pub fn Phrase.text(self) -> Text { @text_by((_, word) => word.spelling) }
 
-pub fn Phrase.has_a_or_an(self, at: Size) -> Bool { @gaps[at].last() is some("a" | "an") }
+pub fn ends_in_a_or_an(gap: [Text]) -> Bool { gap.last() is some("a" | "an") }
 
 // Before a word that he doesn't know, the player's choice is better than his guess at its sound.
 pub fn Phrase.a_or_an(self, at: Size) -> Text {

@@ -95,6 +95,13 @@ pub fn Vocabulary.likely_rhyme(self, spelling: Str) -> Word? {
   lookalikes.max_by(word => lookalikes.count(other => other.sound.rest == word.sound.rest))
 }
 
+// The game proposes these only before a plural, and they make several of a fish or a sheep.
+pub const numbers: List<Text> = [
+  "two", "three", "four", "five", "six", "seven", "eight", "nine", "ten", "dozen", "many",
+]
+
+pub fn Word.is_number(self) -> Bool { numbers.has(@spelling) }
+
 pub fn Word.is_stranger(self) -> Bool { @thing?.kind == :curio }
 
 // Returns "[cr]ow" for "crow". The h of "hour" isn't an opening, since it isn't heard, and

@@ -1,5 +1,6 @@
 // What the hatter hands over for a phrase.
 import ./gags
+import ./naming { Name }
 import ./phrases { Phrase }
 import ./ranking
 import ./vocabulary { Form, Kind, Word }
@@ -45,80 +46,16 @@ pub fn Delivery.of(phrase: Phrase) -> Delivery {
 
   if not phrase.is_deliverable() { return :note(phrase.text()) }
 
-  noun = main_noun(phrase)
-  thing = noun.thing else panic("the main noun of a deliverable phrase names a thing")
-  form: Form = if noun.is_stranger() and asks_for_one(phrase) {
-    :singular
-  } else if is_own_plural(noun) and asks_for_several(phrase) {
-    :plural
-  } else {
-    thing.form
-  }
-
-  ones = "one ".repeat(phrase.gaps[0].count(little => little == "one"))
-  name = ones + Phrase { ..phrase, gaps: [[]] + phrase.gaps[1..] }.text()
+  name = Name.of(phrase)
   :ware(Ware {
-    name,
-    article: article_for(phrase, form),
-    noun: noun.spelling,
-    kind: thing.kind,
-    form,
-    gag: gags.gag_for(phrase, thing.kind),
+    name: name.text,
+    article: name.article,
+    noun: name.noun,
+    kind: name.thing.kind,
+    form: name.thing.form,
+    gag: gags.gag_for(phrase, name.thing.kind),
     words: phrase.words,
   })
-}
-
-fn article_for(phrase: Phrase, form: Form) -> Text? {
-  if form == :plural and not (says_a(phrase) and is_count(phrase.words[0])) { return none }
-  if phrase.gaps[0].has("one") {
-    return if says_a(phrase) { "a" } else { none }
-  }
-
-  if form == :uncounted { return "some" }
-  if phrase.words[0].is_stranger() and not says_a(phrase) { "the" } else { phrase.a_or_an(0) }
-}
-
-// True of "an owl" and "a one eyed owl".
-fn says_a(phrase: Phrase) -> Bool {
-  phrase.gaps[0].last_where(little => little != "one") is some("a" | "an")
-}
-
-// True of "a rhinoceros", which only looks like a plural, and not of "a dozen tulips".
-fn asks_for_one(phrase: Phrase) -> Bool {
-  says_a(phrase) and not phrase.words.any(word => is_count(word))
-}
-
-// The lists have these as single things, which is how they score and how the game proposes them.
-fn is_own_plural(word: Word) -> Bool {
-  word.spelling is "bass" | "carp" | "cod" | "deer" | "fish" | "grouse" | "moose" | "sheep"
-    | "swine" | "trout"
-}
-
-// True of "two fish" and "those sheep", and not of "a two headed sheep".
-fn asks_for_several(phrase: Phrase) -> Bool {
-  first = phrase.words[0].spelling
-  match phrase.gaps[0] {
-    [] => first is "two" | "three" | "four" | "five" | "six" | "seven" | "eight" | "nine" | "ten"
-      | "many"
-    ["a"] | ["an"] => first == "dozen"
-    ["these", ..] | ["those", ..] => true
-    else => false
-  }
-}
-
-// These take "a", although what they count is plural.
-fn is_count(word: Word) -> Bool {
-  word.spelling is "dozen" | "hundred" | "thousand" | "million"
-}
-
-// Returns "cat" for "black and white cat in a hat".
-fn main_noun(phrase: Phrase) -> Word {
-  for at, word in phrase.words {
-    slot = phrase.slot(at)
-    if slot == :naming or (slot == :either and word.gag is none) { return word }
-  }
-
-  panic("a phrase's last word is naming")
 }
 
 pub fn Ware.a(self) -> Text {
