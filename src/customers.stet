@@ -28,12 +28,15 @@ pub type Wish { pub readonly order: Phrase, pub readonly made: Slipped, pub read
 fn is_all_known(order: Phrase) -> Bool { order.words.all(word => standard.sounds.has(word.sound)) }
 
 // Why an order can't be a customer's.
-table Flaw   | text: Str {
-  no_slip    | "has no slip"
-  no_thing   | "slips to something that can't be delivered"
-  stranger   | "has a word that he doesn't know"
-  off_limits | "has or slips to a word that's off limits"
-  number     | "has or slips to a number that isn't before a plural"
+type Flaw = no_slip | no_thing | stranger | unfit(ideas.Objection)
+
+fn Flaw.text(self) -> Str {
+  match self {
+    :no_slip => "has no slip"
+    :no_thing => "slips to something that can't be delivered"
+    :stranger => "has a word that he doesn't know"
+    :unfit(objection) => objection.text
+  }
 }
 
 fn Wish.checked(order: Phrase) -> Wish {
@@ -42,11 +45,7 @@ fn Wish.checked(order: Phrase) -> Wish {
   made = hatter.mishear(order, standard) else fail Flaw.no_slip
   :ware(ware) = Delivery.of(made.phrase) else fail Flaw.no_thing
   if not is_all_known(order) { fail Flaw.stranger }
-  if ideas.has_word_off_limits(order) or ideas.has_word_off_limits(made.phrase) {
-    fail Flaw.off_limits
-  }
-
-  if not (ideas.numbers_agree(order) and ideas.numbers_agree(made.phrase)) { fail Flaw.number }
+  if ideas.objection_to(order, made) is some(objection) { fail Flaw.unfit(objection) }
 
   Wish { order, made, ware }
 }
@@ -54,7 +53,7 @@ fn Wish.checked(order: Phrase) -> Wish {
 fn Wish.granted_by(order: Phrase) -> Wish {
   claim result.order == order
 
-  Wish.checked(order) catch flaw { panic("{order.text()} {flaw.text}") }
+  Wish.checked(order) catch flaw { panic("{order.text()} {flaw.text()}") }
 }
 
 // Says that a ware which has just been ordered is the thing that was wished for. Its words are
@@ -103,7 +102,7 @@ pub spec fn Customer.is_as(self, saved: SavedCustomer) -> Bool {
 pub fn Customer.restore(saved: SavedCustomer) -> Customer? {
   claim if result is some(customer) { customer.is_as(saved) }
 
-  wish = Wish.checked(Phrase.read(phrases.spellings(saved.order), standard)) catch _ { return none }
+  wish = Wish.checked(read_order(saved.order)) catch _ { return none }
   if wish.ware.bare_name() != saved.wish { return none }
   Customer { level: saved.level, who: saved.who, plea: saved.plea, wish }
 }
@@ -127,9 +126,13 @@ fn read_customer(line: Str) -> Customer {
     level: Level(level.to_int() else panic("expected a level: {line}")),
     who,
     plea,
-    wish: Wish.granted_by(Phrase.read(phrases.spellings(order), standard)),
+    wish: Wish.granted_by(read_order(order)),
   }
 }
+
+// A customer's order is read in the same way from their list and from a kept shop. Nobody typed it,
+// so it has no manners to drop, unlike a suggestion that `yes` takes as though it were typed.
+fn read_order(text: Str) -> Phrase { Phrase.read(phrases.spellings(text), standard) }
 
 pub type Street {
   line: List<Customer>,     // All of the regulars, shuffled.

@@ -92,11 +92,12 @@ pub fn Game.restore(saved: SavedGame, listed: [Customer] = customers.regulars) -
   }
 }
 
-// A suggestion stands on, unless today's lists make it one that the game may not propose.
+// A suggestion stands on, unless today's lists make it one that the game may not propose. It's
+// read as `yes` will read it, so that what's checked is what would be ordered.
 fn restore_suggestion(saved: Text?) -> Text? {
   words = try saved
   order = Phrase.read(commands.words_ordered(words), standard)
-  if ideas.may_still_propose(order) { words } else { none }
+  if ideas.objection_to(order, hatter.mishear(order, standard)) is none { words } else { none }
 }
 
 pub fn welcome() -> List<Text> {

@@ -1,6 +1,6 @@
 // Finds orders that are worth making. Few pairs of words have a slip, so a player needs leads.
 import random { Rng }
-import ./hatter
+import ./hatter { Slipped }
 import ./phrases { Phrase }
 import ./shop { Shop }
 import ./slips { Slip }
@@ -51,12 +51,22 @@ pub spec fn is_fit_to_propose(order: Phrase) -> Bool {
   is_clean(order) and is_clean(heard) and numbers_agree(order) and numbers_agree(heard)
 }
 
-// Checks an order that was picked before the lists were edited.
-pub fn may_still_propose(order: Phrase) -> Bool {
-  claim result == is_fit_to_propose(order)
+// Why the game may not propose an order.
+pub table Objection | text: Str {
+  off_limits        | "has or slips to a word that's off limits"
+  number            | "has or slips to a number that isn't before a plural"
+}
 
-  heard = hatter.mishear(order, standard)?.phrase else order
-  [order, heard].all(phrase => not has_word_off_limits(phrase) and numbers_agree(phrase))
+// Every order that the game proposes is checked here: an idea, a customer's order, or either of
+// them in a kept shop. `made` is its slip, which the caller has already worked out.
+pub fn objection_to(order: Phrase, made: Slipped?) -> Objection? {
+  proved require made == hatter.mishear(order, standard)
+  claim (result is none) == is_fit_to_propose(order)
+
+  heard = made?.phrase else order
+  if has_word_off_limits(order) or has_word_off_limits(heard) { return :off_limits }
+  if not (numbers_agree(order) and numbers_agree(heard)) { return :number }
+  none
 }
 
 pub spec fn brings_new_ware(order: Phrase, shop: Shop) -> Bool {
@@ -115,8 +125,5 @@ fn is_worth_making(order: Phrase, shop: Shop) -> Bool {
     and made.phrase.words[0].gag is not none
     and order.words[0].sound.rest != order.words[1].sound.rest  // Rhymes would only change places.
     and not shop.has(ware)
-    and not has_word_off_limits(order)
-    and not has_word_off_limits(made.phrase)
-    and numbers_agree(order)
-    and numbers_agree(made.phrase)
+    and objection_to(order, made) is none
 }
