@@ -1,4 +1,6 @@
 // The game, from one line to the next. Commands come in, and paragraphs go out.
+part game/saving, game/speeches
+
 import bytes { Bytes }
 import ./commands { Command }
 import ./counter { Counter, SavedCounter }
@@ -15,8 +17,6 @@ import ./word_lists { standard }
 // The time that he needs grows with the cube of an order's length.
 const max_order_words = 100
 
-const title = "THE HATTER'S SLIPS"
-
 pub type Game {
   narrator: Narrator,
   counter: Counter,
@@ -27,117 +27,6 @@ pub type Game {
 pub fn Game.new(seed: Int) -> Game {
   var narrator = Narrator.new(seed)
   Game { counter: Counter.new(edit narrator), narrator }
-}
-
-// All that carries on from one visit to the next.
-pub data SavedGame {
-  narrator: Narrator,
-  counter: SavedCounter,
-  shop: Shop,
-  suggestion: Text? = none,
-}
-
-pub SavedGame is Bytes { is_saved = true }
-
-pub fn Game.saved(self) -> SavedGame {
-  claim result.counter.served == @counter.served and identical(result.narrator, @narrator)
-  claim result.suggestion == @suggestion
-  claim if @counter.customer() is some(customer) {
-    result.counter.state is :serving(expected) and customer.is_as(expected)
-  } else {
-    result.counter.state is :quiet(_)
-  }
-
-  // Each delivery is saved in its place, and a thing with its name and its trick.
-  claim result.shop.stock.size == @shop.stock.size
-  claim every at, delivery in @shop.stock {
-    match delivery {
-      :ware(ware) =>
-        result.shop.stock[at] is :ware(kept) and kept.name == ware.name and kept.gag == ware.gag
-      :note(_) => result.shop.stock[at] == delivery
-    }
-  }
-
-  SavedGame {
-    narrator: @narrator,
-    counter: @counter.saved(),
-    shop: @shop.saved(),
-    suggestion: @suggestion,
-  }
-}
-
-// Whatever the lists have become, the shop and the feathers are as they were saved. Nobody is
-// waiting but the customer who was, with the same plea and wish. The list of customers is a
-// parameter because the prover would otherwise try to work it out, which takes far too long.
-pub fn Game.restore(saved: SavedGame, listed: [Customer] = customers.regulars) -> Game {
-  claim result.shop.stock == saved.shop.stock and result.counter.served == saved.counter.served
-  claim identical(result.narrator, saved.narrator)
-  claim if result.counter.customer() is some(customer) {
-    saved.counter.state is :serving(expected) and customer.is_as(expected)
-  }
-
-  // The suggestion stands on just if it's still fit to propose.
-  claim if saved.suggestion is some(words)
-      and ideas.is_fit_to_propose(Phrase.read(commands.words_ordered(words), standard)) {
-    result.suggestion == saved.suggestion
-  } else {
-    result.suggestion is none
-  }
-
-  Game {
-    counter: Counter.restore(saved.counter, listed),
-    narrator: saved.narrator,
-    shop: saved.shop,
-    suggestion: restore_suggestion(saved.suggestion),
-  }
-}
-
-// A suggestion stands on, unless today's lists make it one that the game may not propose. It's
-// read as `yes` will read it, so that what's checked is what would be ordered.
-fn restore_suggestion(saved: Text?) -> Text? {
-  words = try saved
-  order = Phrase.read(commands.words_ordered(words), standard)
-  if ideas.objection_to(order, hatter.mishear(order, standard)) is none { words } else { none }
-}
-
-pub fn welcome() -> List<Text> {
-  [
-    title,
-    "The bell jangled as you came in, and the Hatter dropped everything he was holding. "
-      + "\"Anything you like!\" he cried. \"I have a half-warmed fish to be of service. "
-      + "A half-formed wish! Do order something.\"",
-    "(Type an order, such as: a cozy nook. Or type help.)",
-  ]
-}
-
-// Takes the welcome's place, in a game that has just been restored from `saved`.
-pub fn Game.greeting(self, saved: SavedGame) -> List<Text> {
-  var greeting: List<Text> = [
-    title,
-    "\"Welcome back!\" cried the Hatter. \"May I sew you to a sheet? Show you to a seat?\"",
-  ]
-
-  if @shop.newest_ware() is some(ware) {
-    greeting.push("Behind him, {ware.the()} {ware.was()} still {ware.gag}.")
-  }
-
-  greeting.push("(Things in the shop: {@shop.entry_count()}. Feathers: {@counter.served}.)")
-  if @counter.tell_return(saved.counter) is some(news) { greeting.push(news) }
-  greeting
-}
-
-fn help() -> List<Text> {
-  [
-    "Order anything, in two words or more. The Hatter swaps the opening sounds if that makes real "
-      + "words, so a cozy nook gets you a nosy cook. It's the sound that counts, and not the spelling.",
-    "A customer wants one particular thing, so you have to order it backward.",
-    "shop - see what has been delivered\n"
-      + "idea - get an order to try\n"
-      + "yes - order what the Dormouse suggested\n"
-      + "hint - get help with a customer, and more each time you ask\n"
-      + "next - call in the next customer\n"
-      + "quit - go home",
-  ]
 }
 
 // A line orders nothing if it's too long, has only manners and little words, or is a yes with no
@@ -221,9 +110,7 @@ pub fn Game.respond(edit self, command: Command) -> List<Text> {
     :hint => [@counter.hint() else @suggest(ideas.any_order(@shop, edit @narrator.rng))]
     :next => @counter.call_next(@shop, edit @narrator)
     :help => help()
-    :quit => [
-      "\"Mind the step!\" called the Hatter. \"And do shake a tower! Take a shower! Take CARE!\"",
-    ]
+    :quit => farewell()
   }
 }
 
