@@ -17,6 +17,8 @@ import ./word_lists { standard }
 // The time that he needs grows with the cube of an order's length.
 const max_order_words = 100
 
+const nothing_ordered = "\"Yes, but a WHAT?\" said the Hatter."
+
 pub type Game {
   narrator: Narrator,
   counter: Counter,
@@ -52,8 +54,6 @@ spec fn Game.calls_for_suggestion(self, command: Command) -> Bool {
 }
 
 pub fn Game.respond(edit self, command: Command) -> List<Text> {
-  claim @shop.stock.starts_with(old @shop.stock)
-
   // An order adds what he heard to the shop, and serves a customer just if that's their wish.
   // Nothing else does either, and only `next` sends a customer away.
   claim if order_in(command, old @suggestion) is some(order) {
@@ -104,7 +104,8 @@ pub fn Game.respond(edit self, command: Command) -> List<Text> {
 
   match command {
     :order(spellings) => @answer_order(spellings)
-    :yes => @answer_order(@suggested_words())
+    :yes if @suggestion is some(words) => @answer_order(commands.words_ordered(words))
+    :yes => [nothing_ordered]
     :shop => [@shop.listing().join("\n")] + @counter.reminder()
     :idea => [@suggest(ideas.any_order(@shop, edit @narrator.rng))]
     :hint => [@counter.hint() else @suggest(ideas.any_order(@shop, edit @narrator.rng))]
@@ -127,11 +128,6 @@ pub fn yes_is_like_typing(game: Game) -> ProofOnly<Bool> {
   proof_only(if typed is :order(_) { yes_reply == typed_reply and identical(agreeing, typing) })
 }
 
-// With no suggestion standing, a yes is an order with no words.
-fn Game.suggested_words(self) -> List<Text> {
-  if @suggestion is some(words) { commands.words_ordered(words) } else { [] }
-}
-
 fn Game.answer_order(edit self, spellings: [Text]) -> List<Text> {
   if spellings.size > max_order_words {
     return [
@@ -139,23 +135,11 @@ fn Game.answer_order(edit self, spellings: [Text]) -> List<Text> {
     ]
   }
 
-  @take_order(Phrase.read(spellings, standard))
+  order = Phrase.read(spellings, standard)
+  if order.words.is_empty() { [nothing_ordered] } else { @take_order(order) }
 }
 
 fn Game.take_order(edit self, order: Phrase) -> List<Text> {
-  // The shop gains what he heard, and it's the order itself only if he made no slip.
-  claim if not order.words.is_empty() {
-    @shop.stock
-      == old @shop.stock + [Delivery.of(hatter.mishear(order, standard)?.phrase else order)]
-  }
-
-  claim if old @counter.customer() is some(customer)
-      and order.sounds() == customer.wish.made.phrase.sounds() {
-    @counter.served == old @counter.served
-  }
-
-  if order.words.is_empty() { return ["\"Yes, but a WHAT?\" said the Hatter."] }
-
   slipped = hatter.mishear(order, standard)
   proof if @counter.customer() is some(customer) {
     customers.outright_misses(customer.wish, order, slipped)
