@@ -1,5 +1,5 @@
 import ./customers { SavedCustomer }
-import ./helpers { between, has_listed_word, listed_words, phrase, ware }
+import ./helpers { between, has_listed_word, listed_words, phrase, ware, yes_but_a_what }
 import ./shop_format
 import ./wares { Ware }
 
@@ -72,7 +72,7 @@ test "the Carpenter doesn't come back once he's been sent away" {
 
 test "manners alone order nothing, and hello alone gives help" {
   var game = Game.new(1)
-  expect game.say(each("Thank you", "can I please have")) == "\"Yes, but a WHAT?\" said the Hatter."
+  expect game.say(each("Thank you", "can I please have")) == yes_but_a_what
   expect game.say("Hello") == help().join(" ")
   expect game.shop.stock.is_empty()
 }
@@ -220,7 +220,7 @@ test "these, those, their and its stay put, and what's ordered with them is deli
 
   expect listed_for("These funny bones") == "bunny phones"
   var game = Game.new(1)
-  expect game.say("Those") == what
+  expect game.say("Those") == yes_but_a_what
 }
 
 test "one stays in a thing's name, with an a only if the player said a or an" {
@@ -525,8 +525,6 @@ test "the Bishop waits on, and a customer who was added comes before the Gryphon
   expect game.say("next").contains("In came the Gryphon")
 }
 
-const what = "\"Yes, but a WHAT?\" said the Hatter."
-
 type Turn = step(Step) | line(Line) | too_long | yes | idea_and_yes
 type Turns = List<Turn> where it.size <= 16
 
@@ -542,7 +540,7 @@ fn Copyist.saw(edit self, reply: Str) {
 fn Copyist.take_turn(edit self, turn: Turn) -> Text {
   if turn is :idea_and_yes { _ = @take_turn(:line(:idea)) }
   reply = match turn {
-    :yes | :idea_and_yes => @game.say(@on_screen else return what)
+    :yes | :idea_and_yes => @game.say(@on_screen else return yes_but_a_what)
     else => @game.take_turn(turn)
   }
 
@@ -576,7 +574,7 @@ test "no suggestion stands once the Dormouse has run out of ideas" {
   var game = Game.new(1)
   _ = game.say("idea")
   expect game.suggest(none).contains("run out of ideas")
-  expect game.say("yes") == what
+  expect game.say("yes") == yes_but_a_what
 }
 
 test "a yes serves a customer whose wish the suggestion happens to get" {
@@ -612,5 +610,5 @@ test "a kept suggestion stands even if it no longer slips to a thing" {
 
 test "but not if it now has or slips to a word that's off limits, or a number out of place" {
   var game = restored_with(each("jumping thugs", "thumping jugs", "a blue tomb", "a two bloom"))
-  expect game.say("yes") == what and game.shop.stock.is_empty()
+  expect game.say("yes") == yes_but_a_what and game.shop.stock.is_empty()
 }

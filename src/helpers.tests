@@ -18,6 +18,8 @@ pub fn has_listed_word(text: Str) -> Bool {
   phrases.spellings(text).any(spelling => listed_words.has(spelling))
 }
 
+pub const yes_but_a_what = "\"Yes, but a WHAT?\" said the Hatter."
+
 pub fn between(text: Str, before: Str, after: Str) -> Text {
   (_, some(rest)) = text.cut_text(before) else panic("no {before} in: {text}")
   copy rest.cut_text(after).0

@@ -1,11 +1,10 @@
 // These tests run the real main on a simulated machine.
-import codec
 import random
 import sim
 import server/scenarios {
   CommandResult, HostProcess, becomes_true, read_file_bytes, run_command, start_command, write_file,
 }
-import ./helpers { between }
+import ./helpers { between, yes_but_a_what }
 import ./shop_format
 
 // Returns what a visit prints, as one line.
@@ -127,8 +126,6 @@ test "the Dormouse has a lead when asked, or when an order didn't slip" with sce
   })
 }
 
-const what = "\"Yes, but a WHAT?\" said the Hatter."
-
 // Returns the answer to each line of a new game, as one line.
 fn replies(lines: [Text]) -> List<Text> {
   answers(lines, "--seed 1").map(answer => answer.words().list().join(" "))
@@ -151,7 +148,7 @@ test "OK takes the latest suggestion, and only once" with scenarios {
     said = replies(["Idea", "idea", "OK!", "yes", "shop"])
     expect said[0].contains("Try asking for a pickled tot,")
     expect said[1].contains("Try asking for a speeding pharaoh,")
-    expect said[2].contains("\"A feeding sparrow!\"") and said[3] == what
+    expect said[2].contains("\"A feeding sparrow!\"") and said[3] == yes_but_a_what
     expect said[4].contains("* a feeding sparrow,") and said[4].count("* ") == 1
   })
 }
@@ -160,7 +157,7 @@ test "O.K. gets a tickled pot, in the very words that ok would" with scenarios {
   with_game(() => {
     said = replies(["Idea", "O.K., thanks", "O.K.", "shop"])
     expect said[0].contains("Try asking for a pickled tot,")
-    expect said[1].contains("\"A tickled pot!\"") and said[2] == what
+    expect said[1].contains("\"A tickled pot!\"") and said[2] == yes_but_a_what
     expect said[3].contains("* a tickled pot,") and said[3].count("* ") == 1
     expect said == replies(["Idea", "ok", "ok", "shop"])
   })
@@ -179,14 +176,14 @@ test "typing an order ends a suggestion" with scenarios {
   with_game(() => {
     said = replies(["Hint", "Funny bone", "yes"])
     expect said[0].contains("Try asking for a pickled tot,")
-    expect said[1].contains("\"Bunny phone!\"") and said[2] == what
+    expect said[1].contains("\"Bunny phone!\"") and said[2] == yes_but_a_what
   })
 }
 
 test "yes doesn't take the order that a hint gives" with scenarios {
   with_game(() => {
     said = replies(["next", "hint", "hint", "hint", "Yes", "flat cap"])
-    expect said[3].contains("Oh, just say 'flat cap'.") and said[4] == what
+    expect said[3].contains("Oh, just say 'flat cap'.") and said[4] == yes_but_a_what
     expect said[5].contains("\"The very thing!\" cried the Cheshire Cat")
   })
 }
@@ -194,7 +191,7 @@ test "yes doesn't take the order that a hint gives" with scenarios {
 test "a yes to nothing changes no later answer, and brings no customer nearer" with scenarios {
   with_game(() => {
     said = replies(["yes", "ok", "okay", "Funny bone", "a cozy nook"])
-    expect said[..3].all(reply => reply == what)
+    expect said[..3].all(reply => reply == yes_but_a_what)
     expect said[3..] == replies(["Funny bone", "a cozy nook"])
     expect not said.any(reply => reply.contains("Ding!"))
   })
@@ -350,66 +347,28 @@ test "a suggestion still stands on the next visit, until it's taken" with scenar
     _ = visit("idea", kept)
     expect not visit("", kept).contains("Dormouse")
     expect visit("yes", kept).contains("\"A tickled pot!\"")
-    expect visit("yes", kept).contains(what)
+    expect visit("yes", kept).contains(yes_but_a_what)
   })
 }
 
 // The program saved this before it had a `yes`, after "a cozy nook", "next" and "idea".
-const shop_from_before_yes = """
-  VGhlIEhhdHRlcidzIFNsaXBzOiBhIGtlcHQgc2hvcAqAjGxag49C7kh97YQ8B8dKW3L3lQDBnJKFewA7ObtjRHxhzVB0aGUg
-  Q2hlc2hpcmUgQ2F0WFRJIGtlZXAgZ29pbmcgb3V0IHRocm91Z2ggdGhlIHdhbGwsIGFuZCBpdCB1cHNldHMgcGVvcGxlLiBJ
-  J2QgYmV0dGVyIGhhdmUgYSBjYXQgZmxhcC5IZmxhdCBjYXABSGNhdCBmbGFwg/wBoVGY1HghUXRoZSBTaGlwJ3MgRG9jdG9y
-  S3RoZSBMb2JzdGVyTXRoZSBIb3VzZW1haWRPdGhlIFN0b3J5dGVsbGVyUHRoZSBDaGVzaGlyZSBDYXRRdGhlIEJ1cyBDb25k
-  dWN0b3JQdGhlIEJhc2hmdWwgRHVrZUx0aGUgQ29uanVyb3JTdGhlIFF1ZWVuIG9mIEhlYXJ0c010aGUgQ2VudGlwZWRlSnRo
-  ZSBXYWxydXNQdGhlIFdoaXRlIEtuaWdodEh0aGUgRG9kb050aGUgT2xkIFNhaWxvck90aGUgTGFtcGxpZ2h0ZXJOdGhlIFJp
-  bmdtYXN0ZXJSdGhlIFNjaG9vbG1pc3RyZXNzTnRoZSBNYXJjaCBIYXJlT3RoZSBNb2NrIFR1cnRsZU90aGUgU2hlcGhlcmRl
-  c3NMdGhlIEV4cGxvcmVyTnRoZSBQb2xhciBCZWFyT3RoZSBCaXJkd2F0Y2hlclJ0aGUgRGFuY2luZyBNYXN0ZXJYGHRoZSBQ
-  aXJhdGUncyBIb3VzZWtlZXBlck10aGUgU2NhcmVjcm93S3RoZSBQb3N0bWFuT3RoZSBSZXRpcmVkIENhdFN0aGUgS25hdmUg
-  b2YgSGVhcnRzUHRoZSBXaGl0ZSBSYWJiaXRLdGhlIER1Y2hlc3NSdGhlIE5pZ2h0IFdhdGNobWFuT3RoZSBDYXRlcnBpbGxh
-  cgBhUHRoZSBDaGVzaGlyZSBDYXQAgZlBYcFaIIffMPE2UDs+cB+Hlcc99klub3N5IGNvb2tUcmVhZGluZyB5b3VyIGxldHRl
-  cnPAF2FBYcDw70Rjb29rYIKiDXBnZB+zT6VNVGKC7x+lsnin+YPdph8lUzsbNdO16B/yPyjZLgc78WhHZmx1c3RlcgRRYXJy
-  aXZhbCBvZiBwZXJzb24CQ2dhZwJIZW50cmFuY2UB
-  """
-
-fn write_older_shop() {
-  write_file("mia", codec.from_base64(shop_from_before_yes) else panic("it isn't base64"))
-}
+const shop_from_before_yes: [u8] = embed "older_shops/before_yes.shop"
 
 test "a shop from before there was a yes carries on, with no suggestion standing" with scenarios {
   with_game(() => {
-    write_older_shop()
+    write_file("mia", shop_from_before_yes)
     lines: List<Text> = ["shop", "idea", "yes", "flat cap"]
     unbroken = answers(["a cozy nook", "next", "idea"] + lines, "--seed 1")
-    expect answers(["yes"] + lines, kept) == ["  {what}"] + unbroken[3..]
+    expect answers(["yes"] + lines, kept) == ["  {yes_but_a_what}"] + unbroken[3..]
   })
 }
 
 // An earlier build saved this, and had its own names for the six orders.
-const shop_with_older_names = """
-  VGhlIEhhdHRlcidzIFNsaXBzOiBhIGtlcHQgc2hvcAqvjcbnhNtAj0LuSH3tS3J1bm55IGZpc3RzhDwHx0pbcveVAMGckoV7
-  ADs5u2NEfGHNUHRoZSBDaGVzaGlyZSBDYXRYVEkga2VlcCBnb2luZyBvdXQgdGhyb3VnaCB0aGUgd2FsbCwgYW5kIGl0IHVw
-  c2V0cyBwZW9wbGUuIEknZCBiZXR0ZXIgaGF2ZSBhIGNhdCBmbGFwLkhmbGF0IGNhcAFIY2F0IGZsYXCD/AGhUZjUeCFRdGhl
-  IFNoaXAncyBEb2N0b3JLdGhlIExvYnN0ZXJNdGhlIEhvdXNlbWFpZE90aGUgU3Rvcnl0ZWxsZXJQdGhlIENoZXNoaXJlIENh
-  dFF0aGUgQnVzIENvbmR1Y3RvclB0aGUgQmFzaGZ1bCBEdWtlTHRoZSBDb25qdXJvclN0aGUgUXVlZW4gb2YgSGVhcnRzTXRo
-  ZSBDZW50aXBlZGVKdGhlIFdhbHJ1c1B0aGUgV2hpdGUgS25pZ2h0SHRoZSBEb2RvTnRoZSBPbGQgU2FpbG9yT3RoZSBMYW1w
-  bGlnaHRlck50aGUgUmluZ21hc3RlclJ0aGUgU2Nob29sbWlzdHJlc3NOdGhlIE1hcmNoIEhhcmVPdGhlIE1vY2sgVHVydGxl
-  T3RoZSBTaGVwaGVyZGVzc0x0aGUgRXhwbG9yZXJOdGhlIFBvbGFyIEJlYXJPdGhlIEJpcmR3YXRjaGVyUnRoZSBEYW5jaW5n
-  IE1hc3RlclgYdGhlIFBpcmF0ZSdzIEhvdXNla2VlcGVyTXRoZSBTY2FyZWNyb3dLdGhlIFBvc3RtYW5PdGhlIFJldGlyZWQg
-  Q2F0U3RoZSBLbmF2ZSBvZiBIZWFydHNQdGhlIFdoaXRlIFJhYmJpdEt0aGUgRHVjaGVzc1J0aGUgTmlnaHQgV2F0Y2htYW5P
-  dGhlIENhdGVycGlsbGFyAGFQdGhlIENoZXNoaXJlIENhdACBmUFmwVogh98w8TZQOz5wH4eVxz32THBhbGUgYW5kIHdpZ1gZ
-  ZmFkaW5nIGludG8gdGhlIHdhbGxwYXBlcsBW0UFhwPDvQ3dpZ2DBp51KYm93cyB0aGVzZcFaIIffMPE2UDs+cB+Hlcc99ktl
-  eWVkIHBpcmF0ZVgbd29uZGVyaW5nIHdoYXQgdGhlIGpvYiBwYWlkwBdhQmFuwPDvRnBpcmF0ZWDBWiCH3zDxNlA7PnAfh5XH
-  PfZIdHdvIGZpc2hRbnVtYmVyZWQgaW4gY2hhbGvANTNBYcDw70RmaXNoYMFaIIffMPE2UDs+cB+Hlcc99kd1a3VsZWxlVnRp
-  ZWQgdXAgaW4gYnJvd24gcGFwZXLAF/ZCYW7A8O9HdWt1bGVsZWDBWiCH3zDxNlA7PnAfh5XHPfZDbyBrVnRpZWQgdXAgaW4g
-  YnJvd24gcGFwZXLAF/ZCYW7A8O9Ba2CCog1wZ2QfC0dqkNJ3Eo8ffRwhc20uAMEfW8/mMYWDYpwfb76EB2MZz254HEdmbHVz
-  dGVyBVJhcnJpdmFsIG9mIGdhcm1lbnQBQ2dhZwNGc2VhcmNoAUhsYWJlbGluZwJMYXN0b25pc2htZW50AVFhcnJpdmFsIG9m
-  IHBlcnNvbgFTYWxpdmUgbWVldHMgZ2FybWVudAFIZW50cmFuY2UCU2Fycml2YWwgb2YgY3JlYXR1cmUBR3JlYWRpbmcCUGFy
-  cml2YWwgb2YgY3VyaW8BUWFsaXZlIG1lZXRzIGN1cmlvAVNjdXJpbyBtZWV0cyBhIHRoaW5nAg==
-  """
+const shop_with_older_names: [u8] = embed "older_shops/older_names.shop"
 
 test "things that came under older rules keep their names and tricks" with scenarios {
   with_game(() => {
-    write_file("mia", codec.from_base64(shop_with_older_names) else panic("it isn't base64"))
+    write_file("mia", shop_with_older_names)
     expect visit("a one-eyed pirate\ntwo fish\nukulele\nflat cap", kept).contains("The very thing!")
     expect between(visit("shop", kept), "the shop held: ", " * a cat flap")
       == [
@@ -425,13 +384,18 @@ test "things that came under older rules keep their names and tricks" with scena
 
 test "a yes to nothing is answered on a full disk, even in an older shop" with scenarios {
   with_game(() => {
-    if each(false, true) { write_older_shop() } else { _ = visit("a cozy nook", kept) }
+    if each(false, true) {
+      write_file("mia", shop_from_before_yes)
+    } else {
+      _ = visit("a cozy nook", kept)
+    }
+
     before = read_file_bytes("mia")
     player = start_command(kept)
     expect becomes_true(1s, () => player.stdout().contains("Welcome back!"))
     scenarios.main_host().edit_disk(disk => disk.free_bytes = 0)
     player.type_text("yes\nquit\n")
-    expect player.wait_for_exit(1s) == 0 and player.stdout().contains(what)
+    expect player.wait_for_exit(1s) == 0 and player.stdout().contains(yes_but_a_what)
     expect read_file_bytes("mia") == before
   })
 }
@@ -631,7 +595,7 @@ fn open_game(found: Found) -> HostProcess {
     :missing => {}
     :empty => write_file("mia", "")
     :shop | :removed => _ = visit("funny bone", kept)
-    :older_shop => write_older_shop()
+    :older_shop => write_file("mia", shop_from_before_yes)
   }
 
   player = start_game(kept, "help", "go home")
