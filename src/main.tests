@@ -7,20 +7,39 @@ import server/scenarios {
 import ./helpers { between, yes_but_a_what }
 import ./shop_format
 
-// Returns what a visit prints, as one line.
-fn visit(input: Str, options: Str = "--seed 1") -> Text {
-  result = run_command(options, input: input)
+// What a visit put on the screen.
+data Visit {
+  story: Text,          // All of it, as one line.
+  answers: List<Text>,  // The answer to each line, as one line.
+  printed: List<Text>,  // Those answers just as they were printed.
+}
+
+// Types these lines into a game, which has to answer each but `quit`, and end well.
+fn visit(lines: [Text], options: Str = "--seed 1") -> Visit {
+  result = run_command(options, input: lines.join("\n"))
   expect result.exit_code == 0 and result.stderr == ""
   expect result.stdout.ends_with("\n")
   expect result.stdout.lines().all(row => row.size <= 76)
-  result.stdout.words().list().join(" ")
+
+  // The welcome or the greeting comes first, and the farewell last.
+  parts = result.stdout.split_text("\n\n\n").map(part => copy part)
+  printed = parts[1..parts.size - 1]
+  expect printed.size == lines.count(line => line != "quit")
+  Visit { story: as_one_line(result.stdout), answers: printed.map(as_one_line), printed }
+}
+
+fn as_one_line(text: Str) -> Text { text.words().list().join(" ") }
+
+// Only a game that ends well, and prints just its welcome and its farewell, is equal to this.
+fn visit_with_no_lines() -> CommandResult {
+  CommandResult { stdout: run_command("--seed 1").stdout }
 }
 
 fn with_game(scene: fn()) { scenarios.run(main, autostart: false, scene) }
 
 test "a cozy nook gets a nosy cook" with scenarios {
   with_game(() => {
-    story = visit("a cozy nook\n")
+    story = visit(["a cozy nook"]).story
     expect story.contains("a [c]ozy [n]ook -> a [n]osy [c]ook")
     expect story.contains("reading your letters")
   })
@@ -51,35 +70,38 @@ test "a polite command prints just what the bare one does" with scenarios {
     ("Hi, look around please", "shop"),
   )
   with_game(() => {
-    story = visit("next\n{line}\nshop\n")
-    expect story == visit("next\n{bare}\nshop\n") and story.contains("nothing but hats")
+    story = visit(["next", line, "shop"]).story
+    expect story == visit(["next", bare, "shop"]).story and story.contains("nothing but hats")
   })
 }
 
 test "a polite goodbye ends the visit" with scenarios {
   line = each("Quit please", "bye, thanks")
-  with_game(() => { expect visit("{line}\nfunny bone\n") == visit("") })
+  with_game(() => {
+    expect run_command("--seed 1", input: "{line}\nfunny bone\n") == visit_with_no_lines()
+  })
 }
 
 test "a line that only has a command in it isn't that command" with scenarios {
   with_game(() => {
-    expect visit("Hello, please").contains("Yes, but a WHAT?")
-    expect visit("Quit smoking, please").contains("\"Quit smoking")
-    expect visit("a hint of mint").contains("\"A hint of mint")
+    expect visit(["Hello, please"]).story.contains("Yes, but a WHAT?")
+    expect visit(["Quit smoking, please"]).story.contains("\"Quit smoking")
+    expect visit(["a hint of mint"]).story.contains("\"A hint of mint")
   })
 }
 
 test "words that only look like manners stay in the order" with scenarios {
   with_game(() => {
-    expect visit("Can of worms").contains("\"Can of worms,\" said the Hatter, and stopped.")
-    expect visit("get well card").contains("\"Get well card,\" said the Hatter, and stopped.")
-    expect visit("Thank you card").contains("thank [y]ou [c]ard -> thank [c]oo [y]ard")
+    expect visit(["Can of worms"]).story.contains("\"Can of worms,\" said the Hatter, and stopped.")
+    expect visit(["get well card"]).story
+      .contains("\"Get well card,\" said the Hatter, and stopped.")
+    expect visit(["Thank you card"]).story.contains("thank [y]ou [c]ard -> thank [c]oo [y]ard")
   })
 }
 
 test "he's astonished to get an order right" with scenarios {
   with_game(() => {
-    story = visit("a purple elephant")
+    story = visit(["a purple elephant"]).story
     expect story.lower_ascii().contains("astonish") and story.contains("a purple elephant.")
   })
 }
@@ -87,7 +109,7 @@ test "he's astonished to get an order right" with scenarios {
 test "he gets an order right sooner than change a word that took no part" with scenarios {
   line = each("use funny bone", "cosy funny bone", "a tour of a cozy nook")
   with_game(() => {
-    story = visit(line).lower_ascii()
+    story = visit([line]).story.lower_ascii()
     expect story.contains("\"{line},\" said the hatter, and stopped.")
       and story.contains("astonish")
   })
@@ -95,13 +117,13 @@ test "he gets an order right sooner than change a word that took no part" with s
 
 test "a slip that names no thing is pinned up" with scenarios {
   with_game(() => {
-    expect visit("take a shower\n").contains("wrote \"shake a tower\" on a slip")
+    expect visit(["take a shower"]).story.contains("wrote \"shake a tower\" on a slip")
   })
 }
 
 test "deliveries stay in the shop, and figure in later jokes" with scenarios {
   with_game(() => {
-    story = visit("cozy nook\nfunny bone\nshop\n")
+    story = visit(["cozy nook", "funny bone", "shop"]).story
     (_, some(later)) = story.cut_text("[b]unny") else panic("there was no slip")
     (joke, some(listing)) = later.cut_text("the shop held:") else panic("there was no listing")
     expect joke.contains("nosy cook")
@@ -111,8 +133,9 @@ test "deliveries stay in the shop, and figure in later jokes" with scenarios {
 
 test "he says which words he doesn't know" with scenarios {
   with_game(() => {
-    expect visit("zat boo\n").contains("(He didn't know \"zat\", but took it to rhyme with \"")
-    story = visit("two xylophones\n")
+    expect visit(["zat boo"]).story
+      .contains("(He didn't know \"zat\", but took it to rhyme with \"")
+    story = visit(["two xylophones"]).story
     expect story.contains("\"xylophones\", and couldn't think how it might slip.)")
     expect story.contains("came back with two xylophones.")
   })
@@ -120,32 +143,27 @@ test "he says which words he doesn't know" with scenarios {
 
 test "the Dormouse has a lead when asked, or when an order didn't slip" with scenarios {
   with_game(() => {
-    expect visit("idea\n").contains("Try asking for")
-    expect visit("purple cat\n").contains(" cat,\" murmured the Dormouse")
-    expect not visit("cozy nook\n").contains("Try asking for")
+    expect visit(["idea"]).story.contains("Try asking for")
+    expect visit(["purple cat"]).story.contains(" cat,\" murmured the Dormouse")
+    expect not visit(["cozy nook"]).story.contains("Try asking for")
   })
-}
-
-// Returns the answer to each line of a new game, as one line.
-fn replies(lines: [Text]) -> List<Text> {
-  answers(lines, "--seed 1").map(answer => answer.words().list().join(" "))
 }
 
 test "yes please gets a sinking thigh, in the very words that a thinking sigh would"
     with scenarios {
   with_game(() => {
-    said = replies(["A purple elephant", "Yes please", "shop"])
+    said = visit(["A purple elephant", "Yes please", "shop"]).answers
     expect said[0].contains("and stopped.") and said[0].contains("Try asking for a thinking sigh,")
     expect said[1].contains("\"A sinking thigh!\"")
     expect said[2].contains("* a purple elephant,") and said[2].contains("* a sinking thigh,")
     expect said[2].count("* ") == 2
-    expect said == replies(["A purple elephant", "a thinking sigh", "shop"])
+    expect said == visit(["A purple elephant", "a thinking sigh", "shop"]).answers
   })
 }
 
 test "OK takes the latest suggestion, and only once" with scenarios {
   with_game(() => {
-    said = replies(["Idea", "idea", "OK!", "yes", "shop"])
+    said = visit(["Idea", "idea", "OK!", "yes", "shop"]).answers
     expect said[0].contains("Try asking for a pickled tot,")
     expect said[1].contains("Try asking for a speeding pharaoh,")
     expect said[2].contains("\"A feeding sparrow!\"") and said[3] == yes_but_a_what
@@ -155,18 +173,19 @@ test "OK takes the latest suggestion, and only once" with scenarios {
 
 test "O.K. gets a tickled pot, in the very words that ok would" with scenarios {
   with_game(() => {
-    said = replies(["Idea", "O.K., thanks", "O.K.", "shop"])
+    said = visit(["Idea", "O.K., thanks", "O.K.", "shop"]).answers
     expect said[0].contains("Try asking for a pickled tot,")
     expect said[1].contains("\"A tickled pot!\"") and said[2] == yes_but_a_what
     expect said[3].contains("* a tickled pot,") and said[3].count("* ") == 1
-    expect said == replies(["Idea", "ok", "ok", "shop"])
+    expect said == visit(["Idea", "ok", "ok", "shop"]).answers
   })
 }
 
 test "a suggestion outlasts other commands, and lines that order nothing" with scenarios {
   with_game(() => {
     too_long = "hat ".repeat(101)
-    said = replies(["idea", "shop", "help", "please", too_long, "next", "hint", "Okay, thanks"])
+    said =
+      visit(["idea", "shop", "help", "please", too_long, "next", "hint", "Okay, thanks"]).answers
     expect said[4].contains("too long") and said[7].contains("\"A tickled pot!\"")
     expect said[7].ends_with("(The Cheshire Cat was waiting for a cat flap.)")
   })
@@ -174,7 +193,7 @@ test "a suggestion outlasts other commands, and lines that order nothing" with s
 
 test "typing an order ends a suggestion" with scenarios {
   with_game(() => {
-    said = replies(["Hint", "Funny bone", "yes"])
+    said = visit(["Hint", "Funny bone", "yes"]).answers
     expect said[0].contains("Try asking for a pickled tot,")
     expect said[1].contains("\"Bunny phone!\"") and said[2] == yes_but_a_what
   })
@@ -182,7 +201,7 @@ test "typing an order ends a suggestion" with scenarios {
 
 test "yes doesn't take the order that a hint gives" with scenarios {
   with_game(() => {
-    said = replies(["next", "hint", "hint", "hint", "Yes", "flat cap"])
+    said = visit(["next", "hint", "hint", "hint", "Yes", "flat cap"]).answers
     expect said[3].contains("Oh, just say 'flat cap'.") and said[4] == yes_but_a_what
     expect said[5].contains("\"The very thing!\" cried the Cheshire Cat")
   })
@@ -190,16 +209,16 @@ test "yes doesn't take the order that a hint gives" with scenarios {
 
 test "a yes to nothing changes no later answer, and brings no customer nearer" with scenarios {
   with_game(() => {
-    said = replies(["yes", "ok", "okay", "Funny bone", "a cozy nook"])
+    said = visit(["yes", "ok", "okay", "Funny bone", "a cozy nook"]).answers
     expect said[..3].all(reply => reply == yes_but_a_what)
-    expect said[3..] == replies(["Funny bone", "a cozy nook"])
+    expect said[3..] == visit(["Funny bone", "a cozy nook"]).answers
     expect not said.any(reply => reply.contains("Ding!"))
   })
 }
 
 test "yes sir is an ordinary order, and brings a new suggestion" with scenarios {
   with_game(() => {
-    said = replies(["idea", "yes sir", "Yes"])
+    said = visit(["idea", "yes sir", "Yes"]).answers
     expect said[1].contains("and stopped.") and said[1].contains("wrote \"yes sir\" on a slip")
     expect said[1].contains("Try asking for coarse hearts,")
     expect said[2].starts_with("\"Coarse hearts? At once!\"")
@@ -208,7 +227,7 @@ test "yes sir is an ordinary order, and brings a new suggestion" with scenarios 
 
 test "the help tells of yes, on the line after idea" with scenarios {
   with_game(() => {
-    expect answers(["help"], "--seed 1")[0].contains(
+    expect visit(["help"]).printed[0].contains(
       "  idea - get an order to try\n  yes - order what the Dormouse suggested\n  hint - "
     )
   })
@@ -216,7 +235,7 @@ test "the help tells of yes, on the line after idea" with scenarios {
 
 test "sheep are one thing in the shop, whether they came as one or as several" with scenarios {
   with_game(() => {
-    said = replies(["Those sheep", "a sheep", "one sheep", "shop"])
+    said = visit(["Those sheep", "a sheep", "one sheep", "shop"]).answers
       .map(reply => reply.replace(", of course,", ""))
     expect said[0].contains("sheep were sniffing the hats.")
     expect said[1].contains(" a sheep. ") and said[1].contains("sheep was sniffing the hats.")
@@ -229,7 +248,7 @@ test "sheep are one thing in the shop, whether they came as one or as several" w
 
 test "the two fish are handed over as one, and are the same thing as two fish" with scenarios {
   with_game(() => {
-    said = replies(["The two fish", "two fish", "shop"])
+    said = visit(["The two fish", "two fish", "shop"]).answers
     expect said[0].contains(" a two fish. ")
     expect said[1].contains(" two fish. ") and not said[1].contains("a two fish")
     expect said[1].contains("That made 2.")
@@ -239,7 +258,7 @@ test "the two fish are handed over as one, and are the same thing as two fish" w
 
 test "a slip of paper with a one in front is pinned up apart from one without" with scenarios {
   with_game(() => {
-    expect replies(["Take a shower", "one take a shower", "shop"])[2].ends_with(
+    expect visit(["Take a shower", "one take a shower", "shop"]).answers[2].ends_with(
       "held: * a slip that said \"shake a tower\" * a slip that said \"one shake a tower\""
     )
   })
@@ -247,7 +266,7 @@ test "a slip of paper with a one in front is pinned up apart from one without" w
 
 test "no thanks is an order like any other, and brings a new suggestion" with scenarios {
   with_game(() => {
-    said = replies(["idea", "no thanks", "yes"])
+    said = visit(["idea", "no thanks", "yes"]).answers
     expect said[1].contains("and stopped.") and said[1].contains("wrote \"no\" on a slip")
     expect said[1].contains("Try asking for coarse hearts,")
     expect said[2].contains("\"Hoarse carts!\"")
@@ -258,15 +277,17 @@ test "he misses the swaps that README.md gives as limits, and takes no unknown w
     with scenarios {
   with_game(() => {
     for line in ["a fox's bone", "jelly beans and chocolates"] {
-      expect visit(line).lower_ascii().contains("\"{line},\" said the hatter, and stopped.")
+      expect visit([line]).story.lower_ascii().contains("\"{line},\" said the hatter, and stopped.")
     }
 
-    expect visit("some spaghetti").contains(" the spaghetti. ")
+    expect visit(["some spaghetti"]).story.contains(" the spaghetti. ")
   })
 }
 
 test "blank lines are skipped, and nothing is read after quit" with scenarios {
-  with_game(() => { expect visit("\n \r\nquit\nfunny bone\n") == visit("") })
+  with_game(() => {
+    expect run_command("--seed 1", input: "\n \r\nquit\nfunny bone\n") == visit_with_no_lines()
+  })
 }
 
 test "a wrong option is refused" with scenarios {
@@ -281,7 +302,8 @@ test "a shop that's missing or empty is new, and only the farewell says that it'
     with scenarios {
   with_game(() => {
     if each(false, true) { write_file("mia", "") }
-    expect visit("cozy nook\nnext\n", kept) == visit("cozy nook\nnext\n") + kept_remark
+    expect visit(["cozy nook", "next"], kept).story
+      == visit(["cozy nook", "next"]).story + kept_remark
   })
 }
 
@@ -291,13 +313,13 @@ test "the help tells of the option" with scenarios {
 
 test "the nosy cook is still there next time, and the third order brings the Cat" with scenarios {
   with_game(() => {
-    _ = visit("a cozy nook\na cozy nook\nquit\n", kept)
-    second = visit("Take a shower\n", kept)
+    _ = visit(["a cozy nook", "a cozy nook", "quit"], kept)
+    second = visit(["Take a shower"], kept).story
     expect second.starts_with("THE HATTER'S SLIPS \"Welcome back!\"")
     expect second.contains("still reading your letters. (Things in the shop: 1. Feathers: 0.)")
     expect second.contains("Ding! In came the Cheshire Cat")
 
-    expect visit("", kept).contains(
+    expect visit([], kept).story.contains(
       "the nosy cook was still reading your letters. (Things in the shop: 2. Feathers: 0.) "
         + "At the counter, the Cheshire Cat was still waiting. \"I keep going out through the "
         + "wall, and it upsets people. I'd better have a cat flap.\""
@@ -307,8 +329,8 @@ test "the nosy cook is still there next time, and the third order brings the Cat
 
 test "the one eyed pirate still has his one next time" with scenarios {
   with_game(() => {
-    _ = visit("A one-eyed pirate", kept)
-    second = visit("funny bone\nshop", kept)
+    _ = visit(["A one-eyed pirate"], kept)
+    second = visit(["funny bone", "shop"], kept).story
     expect second.contains("Behind him, the one eyed pirate was still")
     expect between(second, "[b]unny", "the shop held:").contains("he one eyed pirate")
     expect second.contains("* a one eyed pirate,")
@@ -318,36 +340,36 @@ test "the one eyed pirate still has his one next time" with scenarios {
 test "one cat flap from an earlier visit is a cat flap to the jokes, the shop and the Cat"
     with scenarios {
   with_game(() => {
-    _ = visit("one flat cap", kept)
-    second = visit("cat flap\nFlat cap\nshop", kept)
+    _ = visit(["one flat cap"], kept)
+    second = visit(["cat flap", "Flat cap", "shop"], kept).story
     expect second.contains("-> [fl]at [c]ap")
     expect second.contains(
       "The one cat flap, being in plain view the whole time, looked rather hurt."
     )
     expect second.contains("That made 2.") and second.contains("In came the Bashful Duke")
     expect second.contains("* one cat flap, quite plainly half cat (ordered 2 times)")
-    expect not visit("next\n".repeat(60), kept).contains("Cheshire Cat")
+    expect not visit(List.filled(60, copy "next"), kept).story.contains("Cheshire Cat")
   })
 }
 
 test "a customer and their hints carry on, whatever the seed" with scenarios {
   with_game(() => {
-    _ = visit("next\nhint", kept)
-    second = visit("Hint\nflat cap\n", "--seed 9 --shop mia")
+    _ = visit(["next", "hint"], kept)
+    second = visit(["Hint", "flat cap"], "--seed 9 --shop mia").story
     expect second.contains("(Things in the shop: 0. Feathers: 0.) At the counter, the Cheshire Cat")
     expect second.contains("One word to say is 'flat'.") and second.contains("The very thing!")
 
-    third = visit("", "--shop mia")
+    third = visit([], "--shop mia").story
     expect third.contains("(Things in the shop: 1. Feathers: 1.) \"Mind the step!\"")
   })
 }
 
 test "a suggestion still stands on the next visit, until it's taken" with scenarios {
   with_game(() => {
-    _ = visit("idea", kept)
-    expect not visit("", kept).contains("Dormouse")
-    expect visit("yes", kept).contains("\"A tickled pot!\"")
-    expect visit("yes", kept).contains(yes_but_a_what)
+    _ = visit(["idea"], kept)
+    expect not visit([], kept).story.contains("Dormouse")
+    expect visit(["yes"], kept).story.contains("\"A tickled pot!\"")
+    expect visit(["yes"], kept).story.contains(yes_but_a_what)
   })
 }
 
@@ -358,8 +380,8 @@ test "a shop from before there was a yes carries on, with no suggestion standing
   with_game(() => {
     write_file("mia", shop_from_before_yes)
     lines: List<Text> = ["shop", "idea", "yes", "flat cap"]
-    unbroken = answers(["a cozy nook", "next", "idea"] + lines, "--seed 1")
-    expect answers(["yes"] + lines, kept) == ["  {yes_but_a_what}"] + unbroken[3..]
+    unbroken = visit(["a cozy nook", "next", "idea"] + lines).printed
+    expect visit(["yes"] + lines, kept).printed == ["  {yes_but_a_what}"] + unbroken[3..]
   })
 }
 
@@ -369,8 +391,9 @@ const shop_with_older_names: [u8] = embed "older_shops/older_names.shop"
 test "things that came under older rules keep their names and tricks" with scenarios {
   with_game(() => {
     write_file("mia", shop_with_older_names)
-    expect visit("a one-eyed pirate\ntwo fish\nukulele\nflat cap", kept).contains("The very thing!")
-    expect between(visit("shop", kept), "the shop held: ", " * a cat flap")
+    expect visit(["a one-eyed pirate", "two fish", "ukulele", "flat cap"], kept).story
+      .contains("The very thing!")
+    expect between(visit(["shop"], kept).story, "the shop held: ", " * a cat flap")
       == [
         "* a pale and wig, fading into the wallpaper",
         "* a slip that said \"bows these\"",
@@ -387,7 +410,7 @@ test "a yes to nothing is answered on a full disk, even in an older shop" with s
     if each(false, true) {
       write_file("mia", shop_from_before_yes)
     } else {
-      _ = visit("a cozy nook", kept)
+      _ = visit(["a cozy nook"], kept)
     }
 
     before = read_file_bytes("mia")
@@ -406,23 +429,14 @@ test "eight visits of one customer each get harder, and earn the tea party" with
     for count in 1..=8 {
       // A copy of the shop gives the answer away.
       write_file("peek", read_file_bytes("mia") else [])
-      peek = visit("next\nhint\nhint\nhint\n", "--seed 1 --shop peek")
+      peek = visit(["next", "hint", "hint", "hint"], "--seed 1 --shop peek").story
       expect peek.contains("move all three sounds") == (count > 6)
 
-      story = visit("next\n{between(peek, "just say '", "'")}\n", kept)
+      story = visit(["next", between(peek, "just say '", "'")], kept).story
       came.add(between(story, "\"The very thing!\" cried ", ", and stuck"))
       expect came.size == count and story.contains("declared a tea party") == (count == 8)
     }
   })
-}
-
-// Returns the answers in a visit, without its welcome or greeting and its farewell.
-fn answers(lines: [Text], options: Str) -> List<Text> {
-  result = run_command(options, input: lines.join("\n"))
-  expect result.exit_code == 0
-  parts = result.stdout.split_text("\n\n\n").list()
-  expect parts.size == lines.size + 2
-  parts[1..parts.size - 1].map(part => copy part)
 }
 
 test "200 lines get the same answers in one visit, kept or not, and in 200" with scenarios {
@@ -435,16 +449,16 @@ test "200 lines get the same answers in one visit, kept or not, and in 200" with
   while lines.size < 200 { lines.push(choices[rng.below(choices.size)]) }
 
   with_game(() => {
-    unbroken = answers(lines, "--seed 1")
+    unbroken = visit(lines).printed
     expect unbroken.any(answer => answer.contains("cousin number 1"))
-    expect answers(lines, "--seed 1 --shop whole") == unbroken
+    expect visit(lines, "--seed 1 --shop whole").printed == unbroken
 
-    _ = answers([], kept)
+    _ = visit([], kept)
     for at, line in lines {
-      expect answers([line], "--shop mia") == [unbroken[at]]
+      expect visit([line], "--shop mia").printed == [unbroken[at]]
       if at % 5 == 0 {
         before = read_file_bytes("mia")
-        expect answers([], "--seed 9 --shop mia") == [] and read_file_bytes("mia") == before
+        expect visit([], "--seed 9 --shop mia").printed == [] and read_file_bytes("mia") == before
       }
     }
   })
@@ -456,7 +470,7 @@ fn refusal(file: Str, why: Str) -> CommandResult {
 
 test "a file that isn't a whole shop is refused, and left as it was" with scenarios {
   with_game(() => {
-    _ = visit("a cozy nook\nnext\n", kept)
+    _ = visit(["a cozy nook", "next"], kept)
     var whole = read_file_bytes("mia") else panic("there's no shop")
     half = copy whole[..whole.size / 2]
     whole[half.size] ^= 1
@@ -500,13 +514,13 @@ test "one game has a shop at a time, until it's killed, and other shops stay fre
     _second = start_game(kept, "shop", "* a bunny phone")
     before = read_file_bytes("mia")
     expect run_command(kept, input: "cozy nook") == in_use and read_file_bytes("mia") == before
-    expect visit("cozy nook", "--shop {each("leo", "mia.lock")}").contains("nosy cook")
+    expect visit(["cozy nook"], "--shop {each("leo", "mia.lock")}").story.contains("nosy cook")
   })
 }
 
 test "games that start at once lose none of each other's deliveries" with scenarios {
   with_game(() => {
-    if each(false, true) { _ = visit("", kept) }
+    if each(false, true) { _ = visit([], kept) }
     var players = List<HostProcess>()
     simulate(only: [:slow], () => {
       for _ in 0..3 {
@@ -521,7 +535,7 @@ test "games that start at once lose none of each other's deliveries" with scenar
     expect players.all(
       player => player.exit_code() == 0 or (player.exit_code() == 2 and player.stdout() == "")
     )
-    expect visit("shop", kept).contains("(ordered {2 * played} times)")
+    expect visit(["shop"], kept).story.contains("(ordered {2 * played} times)")
   })
 }
 
@@ -531,7 +545,7 @@ test "a file that's removed during a game is put back" with scenarios {
     scenarios.remove_file("mia")
     player.type_text("cozy nook\nquit\n")
     expect player.wait_for_exit(1s) == 0
-    expect visit("", kept).contains("(Things in the shop: 2.")
+    expect visit([], kept).story.contains("(Things in the shop: 2.")
   })
 }
 
@@ -545,7 +559,7 @@ test "a removed file is put back only by a line that changes something" with sce
     if line == "shop" {
       expect read_file_bytes("mia") is none
     } else {
-      second = visit("shop\nyes", kept)
+      second = visit(["shop", "yes"], kept).story
       expect second.contains("* a bunny phone,") and second.contains("\"A feared weaver!\"")
     }
   })
@@ -555,7 +569,7 @@ test "but a shop that has taken its place is left alone" with scenarios {
   with_game(() => {
     player = start_game(kept, "funny bone", "[b]unny [ph]one")
     scenarios.remove_file("mia")
-    _ = visit("flat cap", kept)
+    _ = visit(["flat cap"], kept)
     before = read_file_bytes("mia")
     player.type_text("cozy nook\n")
     expect player.wait_for_exit(1s) == 2 and not player.stdout().contains("nosy cook")
@@ -567,7 +581,7 @@ const taken_over = "hatter: mia: another game or program has taken over this fil
 
 test "so is whatever has been written over the open shop" with scenarios {
   with_game(() => {
-    _ = visit("cozy nook\nflat cap\n", "--seed 1 --shop leo")
+    _ = visit(["cozy nook", "flat cap"], "--seed 1 --shop leo")
     player = start_game(kept, "funny bone", "[b]unny [ph]one")
     var written = read_file_bytes("mia") else panic("there's no shop")
     match each("Leo's shop", "a diary", "nothing", "one byte") {
@@ -594,7 +608,7 @@ fn open_game(found: Found) -> HostProcess {
   match found {
     :missing => {}
     :empty => write_file("mia", "")
-    :shop | :removed => _ = visit("funny bone", kept)
+    :shop | :removed => _ = visit(["funny bone"], kept)
     :older_shop => write_file("mia", shop_from_before_yes)
   }
 
@@ -635,7 +649,7 @@ test "a game saves just if its file still has the bytes that it left there" (
     seen = player.stdout()
     player.type_text("jelly beans\nquit\n")
     if left == written {
-      expect player.wait_for_exit(1s) == 0 and visit("shop", kept).contains("* belly jeans")
+      expect player.wait_for_exit(1s) == 0 and visit(["shop"], kept).story.contains("* belly jeans")
     } else {
       expect player.wait_for_exit(1s) == 2 and read_file_bytes("mia") == written
       expect player.stdout() == seen and player.stderr() == taken_over
@@ -680,7 +694,7 @@ test "a shop that can't be saved is refused before the welcome, and left as it w
   with_game(() => {
     match each("missing", "empty", "kept") {
       "empty" => write_file("mia", "")
-      "kept" => _ = visit("funny bone", kept)
+      "kept" => _ = visit(["funny bone"], kept)
       else => {}
     }
 
@@ -717,7 +731,7 @@ test "whatever fails, the shop opens as it was after the last answer or the next
   with_game(() => {
     result = simulate(() => run_command(kept, input: lines.join("\n")))
     seen = ["[b]unny", "Ding!"].count(sign => result.stdout.contains(sign))
-    _ = visit("", kept)
+    _ = visit([], kept)
     expect read_file_bytes("mia") is some(contents) and stages[seen..].first_items(2).has(contents)
   })
 }
