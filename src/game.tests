@@ -282,19 +282,6 @@ test "a line that's too long adds nothing, and brings no customer nearer" {
   expect game.say("jelly beans").contains("Ding!")
 }
 
-table Line | text: Str {
-  slips    | "cozy nook"
-  backward | "nosy cook"
-  note     | "take a shower"
-  right    | "purple elephants"
-  stranger | "zat's boo of"
-  empty    | "the"
-  shop     | "shop"
-  idea     | "idea"
-  hint     | "hint"
-  next     | "next"
-}
-
 test "whatever is typed gets a reply, and each order adds one thing to the shop" (
   seed: Int,
   lines: List<Line>,
@@ -304,8 +291,14 @@ test "whatever is typed gets a reply, and each order adds one thing to the shop"
   var game = Game.new(seed)
   for line in lines {
     before = game.shop.stock
-    expect not game.say(line.text).is_empty()
-    is_order = line is :slips | :backward | :note | :right | :stranger
+    is_order = match line {
+      :sample(sample) => sample.listed is not none
+      :backward | :outright => game.counter.customer() is not none
+      :yes => game.suggestion is not none
+      :hint | :next | :idea => false
+    }
+
+    expect not game.play(line).is_empty()
     expect game.shop.stock.starts_with(before)
     expect game.shop.stock.size == before.size + if is_order { 1 } else { 0 }
   }
@@ -313,33 +306,62 @@ test "whatever is typed gets a reply, and each order adds one thing to the shop"
   expect not game.say(junk).is_empty()
 }
 
-// Each row has a line, its slip as it's shown, and what the shop lists for it.
-table Order  | line: Str                   | shown: Str?                              | listed: Str {
+// What a player may type next. The generated tests all play a list of these.
+type Line = sample(Sample) | backward | outright | hint | next | idea | yes
+type Lines = List<Line> where it.size <= 40
+
+const too_many_hats = "hat ".repeat(101)
+
+// A line whose words don't depend on the game. An order has its slip as that's shown, and what the
+// shop lists for it.
+table Sample | text: Str                   | shown: Str?                              | listed: Str? {
   trade      | "a cozy nook"               | "a [c]ozy [n]ook -> a [n]osy [c]ook"     | "a nosy cook"
+  no_article | "cozy nook"                 | "[c]ozy [n]ook -> [n]osy [c]ook"         | "a nosy cook"
+  trade_back | "nosy cook"                 | "[n]osy [c]ook -> [c]ozy [n]ook"         | "a cozy nook"
   no_opening | "an oiled box"              | "an []oiled [b]ox -> a [b]oiled []ox"    | "a boiled ox"
   apart      | "cozy purple nook"          | "[c]ozy purple [n]ook -> [n]osy purple [c]ook" | "a nosy purple cook"
   hop        | "warm dining shopping muck" | "warm [d]ining [sh]opping [m]uck -> warm [sh]ining [m]opping [d]uck" | "a warm shining mopping duck"
   stranger   | "zat boo"                   | "[z]at [b]oo -> [b]at [z]oo"             | "a bat zoo"
+  possessive | "zat's boo of"              | "[z]at's [b]oo of -> [b]ats [z]oo of"    | "a slip that said \"bats zoo of\""
   note       | "take a shower"             | "[t]ake a [sh]ower -> [sh]ake a [t]ower" | "a slip that said \"shake a tower\""
   right      | "purple elephants"          | none                                     | "purple elephants"
+  empty      | "the"                       | none                                     | none
+  too_long   | too_many_hats               | none                                     | none
+  shop       | "shop"                      | none                                     | none
 }
 
-type Step = order(Order) | backward | outright | hint | next
-type Steps = List<Step> where it.size <= 24
+fn Game.text_of(self, line: Line) -> Text {
+  wish = @counter.customer()?.wish
+  match line {
+    :sample(sample) => sample.text
+    :backward => wish?.order.text() else "idea"
+    :outright => wish?.ware.a() else "shop"
+    :hint => "hint"
+    :next => "next"
+    :idea => "idea"
+    :yes => "yes"
+  }
+}
+
+// Types the line, and returns the answer.
+fn Game.play(edit self, line: Line) -> Text { @say(@text_of(line)) }
+
+// Ends with a yes to whatever stands, and a yes to a new idea.
+fn ending_in_yeses(lines: [Line]) -> List<Line> { lines + [:yes, :idea, :yes] }
 
 // The claims stop at the game's state. This follows a visit by what's on the screen.
-test "the story tells what happened" (seed: Int, steps: Steps) {
+test "the story tells what happened" (seed: Int, lines: Lines) {
   set_time_limit(120s)
   var game = Game.new(seed), feathers = 0, listed = List<Text>()
-  for step in steps {
+  for line in lines {
     wish = game.counter.customer()?.wish
-    match (step, wish) {
-      (:order(order), _) => {
-        reply = game.say(order.line)
+    match (line, wish) {
+      (:sample(order), _) if order.listed is some(name) => {
+        reply = game.say(order.text)
         expect reply.lower_ascii().contains("astonish") == (order.shown is none)
-        expect reply.contains(order.shown else order.listed)
+        expect reply.contains(order.shown else name)
         expect not reply.contains("The very thing!")
-        listed.push(order.listed)
+        listed.push(name)
       }
       (:backward, some(wanted)) => {
         for _ in 0..2 { _ = game.say("hint") }
@@ -354,7 +376,8 @@ test "the story tells what happened" (seed: Int, steps: Steps) {
       }
       (:hint, _) => expect game.say("hint").contains("Try asking for") == (wish is none)
       (:next, _) => expect game.say("next").contains("Ding!")
-      else => {}
+      (:yes, _) => feathers += game.play(line).count("stuck a feather")
+      else => expect not game.play(line).contains("The very thing!")
     }
 
     listing = game.say("shop")
@@ -365,24 +388,10 @@ test "the story tells what happened" (seed: Int, steps: Steps) {
 test "what's in the shop figures in the next order's story, whether or not that slips" {
   var game = Game.new(each(0..3))
   _ = game.say("funny bone")
-  line = each(Order.all).line
+  line = each(Sample.all.filter(sample => sample.listed is not none)).text
   expect game.say(line).contains("bunny phone")
   expect game.say(line).contains("That made 2.")
 }
-
-fn Game.line_for(self, step: Step) -> Text {
-  wish = @counter.customer()?.wish
-  match step {
-    :order(order) => order.line
-    :backward => wish?.order.text() else "idea"
-    :outright => wish?.ware.a() else "shop"
-    :hint => "hint"
-    :next => "next"
-  }
-}
-
-// Plays the step, and returns the answer.
-fn Game.play(edit self, step: Step) -> Text { @say(@line_for(step)) }
 
 fn without_articles(text: Str) -> List<Text> {
   phrases.spellings(text).filter(word => word is not "a" | "an" | "the" | "some" | "one")
@@ -397,21 +406,22 @@ table Front | text: Str {
 // One player puts "one" before things, and the other never does.
 test "a thing is the same with one as without, and once it has one, it's never named without" (
   seed: Int,
-  steps: Steps,
+  lines: Lines,
   front: Front,
   is_every_time: Bool,
 ) {
   set_time_limit(120s)
   var plain = Game.new(seed), game = Game.new(seed)
-  for at, step in steps {
-    var line = plain.line_for(step)
+  for at, line in lines {
+    if line == :yes { continue }  // It has no words to put a "one" before.
+    var text = plain.text_of(line)
     count = plain.shop.stock.size
-    expected = plain.say(line)
+    expected = plain.say(text)
     if plain.shop.stock.get(count) is some(:ware(_)) and (is_every_time or at % 2 == 0) {
-      line = "{front.text} {line.trim_prefix("a ").trim_prefix("an ")}"
+      text = "{front.text} {text.trim_prefix("a ").trim_prefix("an ")}"
     }
 
-    reply = game.say(line)
+    reply = game.say(text)
     expect without_articles(reply) == without_articles(expected)
     listing = game.say("shop")
     expect without_articles(listing) == without_articles(plain.say("shop"))
@@ -427,14 +437,15 @@ test "a thing is the same with one as without, and once it has one, it's never n
 
 test "a game that's saved and restored before each line is the same game" (
   seed: Int,
-  steps: Steps,
+  lines: Lines,
 ) {
   set_time_limit(120s)
   var unbroken = Game.new(seed), broken = Game.new(seed)
-  for step in steps {
+  for line in ending_in_yeses(lines) {
     broken = Game.restore(shop_format.decode(shop_format.encode(broken.saved())))
     expect broken.counter == unbroken.counter and broken.shop.listing() == unbroken.shop.listing()
-    expect broken.play(step) == unbroken.play(step)
+    expect broken.suggestion == unbroken.suggestion
+    expect broken.play(line) == unbroken.play(line)
   }
 }
 
@@ -483,11 +494,11 @@ test "the greeting tells of the last thing that was delivered, and not of a slip
 
 test "the greeting counts what the shop lists, and repeats the plea of whoever is waiting" (
   seed: Int,
-  steps: Steps,
+  lines: Lines,
 ) {
   set_time_limit(120s)
   var game = Game.new(seed), feathers = 0
-  for step in steps { feathers += game.play(step).count("stuck a feather") }
+  for line in lines { feathers += game.play(line).count("stuck a feather") }
   counts = "(Things in the shop: {game.say("shop").count("* ")}. Feathers: {feathers}.)"
   expect news(game.saved()).ends_with(match game.counter.customer() {
     some(customer) => [
@@ -525,9 +536,6 @@ test "the Bishop waits on, and a customer who was added comes before the Gryphon
   expect game.say("next").contains("In came the Gryphon")
 }
 
-type Turn = step(Step) | line(Line) | too_long | yes | idea_and_yes
-type Turns = List<Turn> where it.size <= 16
-
 // A player who never says yes, but copies the suggestion from the screen.
 type Copyist { game: Game, on_screen: Text? = none }
 
@@ -537,35 +545,25 @@ fn Copyist.saw(edit self, reply: Str) {
   if reply.contains("Try asking for") { @on_screen = between(reply, "Try asking for ", ",\"") }
 }
 
-fn Copyist.take_turn(edit self, turn: Turn) -> Text {
-  if turn is :idea_and_yes { _ = @take_turn(:line(:idea)) }
-  reply = match turn {
-    :yes | :idea_and_yes => @game.say(@on_screen else return yes_but_a_what)
-    else => @game.take_turn(turn)
+fn Copyist.play(edit self, line: Line) -> Text {
+  reply = if line == :yes {
+    @game.say(@on_screen else return yes_but_a_what)
+  } else {
+    @game.play(line)
   }
 
   @saw(reply)
   reply
 }
 
-fn Game.take_turn(edit self, turn: Turn) -> Text {
-  if turn is :idea_and_yes { _ = @say("idea") }
-  match turn {
-    :step(step) => @play(step)
-    :line(line) => @say(line.text)
-    :too_long => @say("hat ".repeat(101))
-    :yes | :idea_and_yes => @say("yes")
-  }
-}
-
 test "saying yes is the same as typing the suggestion, or as saying nothing if none stands" (
   seed: Int,
-  turns: Turns,
+  lines: Lines,
 ) {
   set_time_limit(120s)
   var game = Game.new(seed), copyist = Copyist { game: Game.new(seed) }
-  for turn in turns + [:yes] {
-    expect game.take_turn(turn) == copyist.take_turn(turn)
+  for line in ending_in_yeses(lines) {
+    expect game.play(line) == copyist.play(line)
     expect shop_format.encode(game.saved()) == shop_format.encode(copyist.game.saved())
   }
 }
@@ -582,19 +580,6 @@ test "a yes serves a customer whose wish the suggestion happens to get" {
   game.call_in("the Bashful Duke")
   expect game.suggest(phrase("hissing cat")).contains("Try asking for a hissing cat,")
   expect game.say("yes").contains("The very thing!")
-}
-
-test "a yes gets the same answer in a game that's saved and restored before each turn" (
-  seed: Int,
-  turns: Turns,
-) {
-  set_time_limit(120s)
-  var unbroken = Game.new(seed), broken = Game.new(seed)
-  for turn in turns + [:yes] {
-    broken = Game.restore(shop_format.decode(shop_format.encode(broken.saved())))
-    expect broken.suggestion == unbroken.suggestion
-    expect broken.take_turn(turn) == unbroken.take_turn(turn)
-  }
 }
 
 // Restores a game in which the Dormouse suggested this, back when the lists were different.
