@@ -41,7 +41,7 @@ test "a written customer can't have an order with a listed word, or one that sli
   expect not is_accepted(each("jumping thugs", "thumping jugs"))
 }
 
-test "nor one that has a number before anything but a plural, or that slips to one" {
+test "a written customer's order can't have or slip to a number before anything but a plural" {
   expect is_accepted(each("late eggs", "eight legs"))
   for order in ["eight lie", "blue tomb", "fine knoll"] { expect not is_accepted(order) }
 }
@@ -52,7 +52,7 @@ test "every regular gets their wish by an order that's backward, and not by aski
   expect (customer.wish.made.slip is :trade(_, _)) == (customer.level < hardest_level)
 }
 
-test "so do passers-by, and nobody wants what the shop has" {
+test "passers-by get their wish only by ordering backward, and nobody wants what the shop has" {
   var rng = random.new(each(0..3)), shop = Shop.new(), street = Street.new(edit rng)
   shop.add(:ware(regulars[0].wish.ware))
   for _ in 0..regulars.size + 30 {
@@ -64,9 +64,12 @@ test "so do passers-by, and nobody wants what the shop has" {
 }
 
 // Lets in this many customers, and returns their names.
-fn Street.names(edit self, count: Size, shop: Shop = Shop.new()) -> List<Text> {
-  var rng = random.new(1), came = List<Text>()
-  for _ in 0..count { came.push(@next(1, shop, edit rng)?.who else "nobody") }
+fn Street.names(edit self, count: Size, shop: Shop = Shop.new(), seed: Int = 1) -> List<Text> {
+  var rng = random.new(seed), came = List<Text>()
+  for _ in 0..count {
+    came.push(@next(1, shop, edit rng)?.who else panic("nobody came"))
+  }
+
   came
 }
 
@@ -78,30 +81,24 @@ test "nobody wants a thing that the shop has with an older trick, but a slip of 
   expect not came.has("the Cheshire Cat") and came.has("the Lamplighter")
 }
 
-test "nor one that the shop has with a one in front" {
+test "nobody wants a thing that the shop has with a one in front" {
   var rng = random.new(1), street = Street.new(edit rng), shop = Shop.new()
   shop.add(:ware(ware("one cat flap")))
   expect not street.names(regulars.size, shop).has("the Cheshire Cat")
 }
 
 test "a regular who is sent away doesn't come back" {
-  var rng = random.new(each(0..3)), street = Street.new(edit rng)
-  var came = List<Text>()
-  for _ in 0..regulars.size {
-    came.push(street.next(1, Shop.new(), edit rng)?.who else "nobody")
-  }
-
+  seed = each(0..3)
+  var rng = random.new(seed), street = Street.new(edit rng)
+  came = street.names(regulars.size, seed: seed)
   expect came.sorted() == regulars.map(customer => customer.who).sorted()
-  expect street.next(1, Shop.new(), edit rng) is some(customer) and not came.has(customer.who)
+  expect not came.has(street.names(1, seed: seed)[0])
 }
 
 test "nobody comes in twice, however long the visit" {
-  var rng = random.new(each(0..3)), street = Street.new(edit rng), came = Set<Text>()
-  for _ in 0..200 {
-    who = street.next(1, Shop.new(), edit rng)?.who else panic("nobody came")
-    expect not came.has(who)
-    came.add(who)
-  }
+  seed = each(0..3)
+  var rng = random.new(seed), street = Street.new(edit rng)
+  expect Set.of(street.names(200, seed: seed)).size == 200
 }
 
 test "the customer suits the level" {

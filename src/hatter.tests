@@ -222,7 +222,7 @@ const close_words: List<Text> = (
     + "zat dair pough poal bair"
 ).words().map(word => copy word)
 
-test "he matches it where there's most to choose between" {
+test "he matches the slow model where there's most to choose between" {
   var rng = random.new(each(0..4))
   for _ in 0..250 { check_against_model(close_words, edit rng) }
 }

@@ -44,7 +44,7 @@ test "an idea isn't for a thing that the shop has with an older trick" {
   expect not is_worth_making(phrase("cozy nook"), shop)
 }
 
-test "nor for one that it has with a one in front" {
+test "an idea isn't for a thing that the shop has with a one in front" {
   var shop = Shop.new()
   shop.add(:ware(ware("one nosy cook")))
   expect not is_worth_making(phrase("cozy nook"), shop)

@@ -53,7 +53,7 @@ test "whatever has no other word for its plural is handed over as several just w
   }
 }
 
-test "no other plural gets an a" {
+test "a plural gets no a unless it was ordered as a dozen or the like" {
   expect ware("{each("", "the")} dozen eggs").a() == "dozen eggs"
   expect ware("one dozen eggs").a() == "one dozen eggs"
   expect ware("a two cats").a() == "two cats"
@@ -93,7 +93,7 @@ test "the player's a or an stands, whatever a word that he doesn't know looks li
   }
 }
 
-test "and he says the where the player said neither" {
+test "a word that he doesn't know gets the, if the player said neither a nor an" {
   before = each("", "the", "my", "some", "this", "their")
   for start in "abcdefghijklmnopqrstuvwxyz0123456789é".chars {
     for rest in ["{start}zq", "{start}zq cat", "{start}zq owl in a hat"] {

@@ -20,7 +20,7 @@ test "a and an go by sound" {
   expect phrase("a hour with an unicorn and a owl").text() == "an hour with a unicorn and an owl"
 }
 
-test "these name something that can be delivered" {
+test "a thing can be delivered, with any describing words, and so can several that are joined" {
   line = each(
     "nosy cook",
     "a lack of pies",
@@ -32,7 +32,7 @@ test "these name something that can be delivered" {
   expect phrase(line).is_deliverable()
 }
 
-test "these don't" {
+test "a phrase can't be delivered if it has no thing, a word out of place or a loose end" {
   line =
     each("", "the", "cook nosy", "shake a tower", "pies of", "of mice", "took hat", "cat in a nosy")
   expect not phrase(line).is_deliverable()

@@ -31,7 +31,7 @@ test "every word of the result has to be known, even one that took no part" {
 
 test "trading equal openings isn't a slip" { expect found("B-IG B-AT", "B-IG B-AT").is_empty() }
 
-test "hops are found" {
+test "a hop is found in either direction" {
   expect found("A-X B-Y C-Z", "C-X A-Y B-Z") == [Slip.hop_right(0)]
   expect found("A-X B-Y C-Z", "B-X C-Y A-Z") == [Slip.hop_left(0)]
 }

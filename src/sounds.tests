@@ -25,7 +25,7 @@ test "splitting any text loses no letter" (text: Text) {
   expect usual_opening(text).is_empty() == opening.is_empty()
 }
 
-test "plurals" {
+test "a regular plural is said and spelled to suit its ending" {
   expect ["AE T", "AA G", "AA K S"].map(rest => Sound { opening: "", rest }.plural().rest)
     == ["AE T S", "AA G Z", "AA K S IH Z"]
   expect ["cat", "fox", "witch", "bunny", "key"].map(word => plural_spelling(word))

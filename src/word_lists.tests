@@ -54,7 +54,7 @@ test "things have a kind and a form" {
   expect word("took").thing is none
 }
 
-test "these everyday nouns name things, and so do their plurals" {
+test "everyday nouns such as doggy and roof name things, and so do their plurals" {
   (kind, pairs) = each(
     (Kind.creature, "doggy/doggies froggy/froggies"),
     (Kind.person, "choir/choirs crew/crews"),
@@ -98,7 +98,7 @@ test "every opening is one that English has" {
     == []
 }
 
-test "openings that the spelling hides" {
+test "he knows the openings that a spelling hides" {
   expect ["chord", "sugar", "thyme", "llama"].map(spelling => word(spelling).sound.opening)
     == ["K", "SH", "T", "L"]
 }
