@@ -1,7 +1,7 @@
 // These tests run the real main on a simulated machine. So do those in kept_shop.tests and
 // shop_file.tests, which are about `--shop`.
 import server/scenarios { CommandResult, run_command }
-import ./helpers { yes_but_a_what }
+import ./helpers { between, yes_but_a_what }
 
 // What a visit put on the screen.
 pub data Visit {
@@ -32,6 +32,26 @@ fn visit_with_no_lines() -> CommandResult {
 }
 
 pub fn with_game(scene: fn()) { scenarios.run(main, autostart: false, scene) }
+
+// ## README.md
+
+const readme: Str = embed "../README.md"
+
+test "the example in README.md runs just as it's shown" with scenarios {
+  (options, some(screen)) = between(readme, "$ tmp/main ", "```").cut('\n') else panic("it's empty")
+  var typed = "", printed = ""
+  for row in screen.lines() {
+    if row.is_empty() or row.starts_with(" ") {
+      printed.add("{row}\n")
+    } else {
+      typed.add("{row}\n")
+    }
+  }
+
+  with_game(() => {
+    expect run_command(options, input: typed) == CommandResult { stdout: printed }
+  })
+}
 
 // ## Input and options
 
